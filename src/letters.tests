@@ -1,0 +1,49 @@
+// The letters of a wording's spots: a capital starts a word, and a symbol is in brackets.
+fn sketch(wording: Str) -> Text {
+  spots(wording)
+    .map(spot => match spot.place {
+      :word_start => "{unicode.upper_char(spot.letter)}"
+      :inside_word => "{spot.letter}"
+      :symbol => "[{spot.letter}]"
+    })
+    .join("")
+}
+
+test "a word starts after anything that isn't a letter or a digit" {
+  expect sketch("Mise en PAGE") == "MiseEnPage"
+  expect sketch("Zoom sur l’objet…") == "ZoomSurL[’]Objet[…]"
+  expect sketch("Vue\u{a0}3D & co") == "Vue3dCo"
+  expect sketch("") == ""
+}
+
+test "a spot's offset counts bytes, and an accent stays with its letter" {
+  expect spots("Été").map(spot => spot.at) == [0, 2, 3]
+  expect spots("E\u{301}te\u{301}").map(spot => (spot.at, spot.letter))
+    == [(0, 'é'), (3, 't'), (4, 'é')]
+}
+
+test "case is ignored, but accents aren't" {
+  expect letter_of("É") == letter_of("é") and letter_of("é") != letter_of("e")
+  expect letter_of("Σ") == letter_of("ς") and letter_of("Ж") == letter_of("ж")
+  expect letter_of("ẞ") == letter_of("ß")
+  expect letter_of(each("I", "ı", "İ")) == 'i'
+}
+
+test "placeholders, escapes, tags and hints have no spots" {
+  expect sketch("Ouvrir {each("%s", "%1$s", "%.2f", "%(name)s", "%L1", "%PRODUCTNAME")}")
+    == "Ouvrir"
+  expect sketch(`a {name} b {n, plural, one {x} other {y}} c {open`) == "ABC"
+  expect sketch("50 % de 10%%ab") == "50De10Ab"
+  expect sketch(`Un\ndeux Pr\u00e9f \\t`) == "UnDeuxPrfT"
+  expect sketch(`<b>Gras</B><br/><font color="red">x`) == "GrasX"
+  expect sketch("<Aucun>") == "[<]Aucun[>]"
+  expect sketch(each("Ouvrir\tCtrl+O", `Ouvrir\tCtrl+O`)) == "Ouvrir"
+}
+
+expect sketch("開く(O)") == "[開][く][(]O[)]"
+
+test "spots are in order, and at the start of a character" (wording: Text) {
+  offsets = spots(wording).map(spot => spot.at)
+  expect offsets.is_sorted() and Set.of(offsets).size == offsets.size
+  expect offsets.all(at => wording.slice(at, wording.size) is not none and wording[at] != '&')
+}
