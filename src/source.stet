@@ -1,0 +1,32 @@
+// An input file, its lines, and what can be wrong with it.
+
+pub data Source { name: Text, bytes: List<u8> }
+
+// A line without its ending. `start` is its offset in the file.
+pub data Line { number: Int, start: Size, text: Text }
+
+// Why the input is refused. It lists every problem, so that they can all be mended at once.
+pub data Refusal { problems: List<Text> }
+
+pub fn Source.locate(self, line_number: Int) -> Text { "{@name}:{line_number}" }
+
+// The lines that aren't blank or comments. A file that isn't UTF-8 is a problem, and has none.
+pub fn Source.lines(self, edit problems: List<Text>) -> List<Line> {
+  var lines = List<Line>(), number = 0
+  var start: Size = if @bytes.starts_with("\u{feff}") { 3 } else { 0 }
+  for bytes in @bytes[start..].split('\n') {
+    number += 1
+    text = bytes.utf8() else {
+      problems.push("{@locate(number)}: the file isn't in UTF-8")
+      return []
+    }
+
+    if not text.is_blank() and not text.trim_start().starts_with("#") {
+      lines.push(Line { number, start, text: text.trim_suffix("\r") })
+    }
+
+    start += bytes.size + 1
+  }
+
+  lines
+}
