@@ -1,8 +1,12 @@
 // The problem with the text taken out of it, and the rules that an answer has to follow.
 // A label is known by its position, and an answer has a letter or none at each position.
 
-// A letter that a label could have. The cheaper ones are preferred.
-pub data Choice { letter: Char, cost: u32 }
+// Any letter is better than none.
+pub const no_letter_cost: u32 = 1 << 31
+pub type Cost = u32 where it < no_letter_cost
+
+// A letter that a label could have. The cheaper ones are preferred. A label lists each letter once.
+pub data Choice { letter: Char, cost: Cost }
 
 // `letter` is the shortcut that the label has now.
 pub data Label { letter: Char?, is_pinned: Bool, choices: List<Choice> }
