@@ -1,0 +1,51 @@
+// Says which letters a label could have, and how good each is.
+import unicode
+import ./letters { Spot }
+import ./project { Label }
+import ./puzzle { Cost }
+
+// The letters that take one keystroke, apart from a to z and the digits.
+pub type Keyboard { extra_keys: Set<Char> }
+
+pub fn Keyboard.new(keys: Str) -> Keyboard {
+  Keyboard { extra_keys: Set.of(unicode.graphemes(keys).map(letters.letter_of)) }
+}
+
+fn Keyboard.has_key(self, letter: Char) -> Bool {
+  letter is 'a'..='z' | '0'..='9' or @extra_keys.has(letter)
+}
+
+// The solver adds these up over all the labels. Each is so much larger than the next that it would
+// take dozens of the lesser kind to outweigh one, and `no_letter_cost` is far above them all.
+const new_letter_cost = 1 << 21
+const extra_keystroke_cost = 1 << 12
+const inside_word_cost = 32
+const last_rank = 15  // Of two spots of a kind, the earlier is better, up to this many.
+
+pub data Candidate { spot: Spot, cost: Cost }
+
+// The best spot for each letter. The one that's marked now costs nothing.
+pub fn candidates(label: Label, keyboard: Keyboard) -> List<Candidate> {
+  var best = Map<Char, Candidate>(), starts = 0, insides = 0
+  if label.marked is some(spot) { best.put(spot.letter, Candidate { spot, cost: 0 }) }
+  for spot in letters.spots(label.wording) {
+    var cost = new_letter_cost
+      + if keyboard.has_key(spot.letter) { 0 } else { extra_keystroke_cost }
+    match spot.place {
+      :symbol => continue
+      :word_start => {
+        cost += min(starts, last_rank)
+        starts += 1
+      }
+      :inside_word => {
+        cost += inside_word_cost + min(insides, last_rank)
+        insides += 1
+      }
+    }
+
+    if best.get(spot.letter) is some(known) and known.cost <= cost { continue }
+    best.put(spot.letter, Candidate { spot, cost: u32(cost) })
+  }
+
+  best.values()
+}

@@ -1,0 +1,80 @@
+// Turns a project into one whose shortcuts work.
+import unicode
+import ./label_file { Entry }
+import ./marker
+import ./preference { Keyboard }
+import ./project { Project }
+import ./puzzle { Choice, Puzzle }
+import ./solver
+import ./source { Refusal, Source }
+
+pub fn repair(before: Project, keyboard: Keyboard) -> Project {
+  claim if succeeds {
+    puzzle.follows_rules(puzzle_of(before, keyboard), result.letters())
+  }
+
+  claim if succeeds { has_same_wording(before, result) }
+
+  refuse_clashing_pins(before)
+  given = puzzle_of(before, keyboard)
+  files = rewritten(before, keyboard, solver.solve(given))
+
+  // The new files are read back, so that what's checked is what will be saved.
+  after = project.load(before.menu_list, files) catch _ { panic("the new files can be read") }
+  if not given.accepts(after.letters()) or not has_same_wording(before, after) {
+    panic("the new files follow the rules")
+  }
+
+  after
+}
+
+fn puzzle_of(given: Project, keyboard: Keyboard) -> Puzzle {
+  labels = given.labels.map(label => puzzle.Label {
+    letter: label.letter(),
+    is_pinned: label.is_pinned,
+    choices: preference.candidates(label, keyboard)
+      .map(each => Choice { letter: each.spot.letter, cost: each.cost }),
+  })
+
+  Puzzle { labels, menus: given.menus }
+}
+
+fn has_same_wording(before: Project, after: Project) -> Bool {
+  before.labels.map(label => (label.entry.key, label.wording))
+    == after.labels.map(label => (label.entry.key, label.wording))
+}
+
+// Neither of two pins may give way, so there's no answer.
+fn refuse_clashing_pins(given: Project) {
+  var problems = List<Text>()
+  for menu, members in given.menus {
+    var pins = Map<Char, Text>()
+    for at in members {
+      label = given.labels[at]
+      letter = label.letter() else continue
+      if not label.is_pinned { continue }
+      if pins.get(letter) is some(other) {
+        pair = "{other} and {label.entry.key} are both pinned to {unicode.upper_char(letter)}"
+        problems.push("{given.locate(label)}: {pair} in [{given.menu_names[menu]}]")
+      } else {
+        pins.put(letter, label.entry.key)
+      }
+    }
+  }
+
+  if not problems.is_empty() { fail Refusal { problems } }
+}
+
+// The files with their markers on the answer's letters. A label that keeps its letter isn't
+// touched.
+fn rewritten(before: Project, keyboard: Keyboard, answer: [Char?]) -> List<Source> {
+  var edits = List.filled(before.files.size, List<(Entry, List<u8>)>())
+  for at, label in before.labels {
+    if answer[at] == label.letter() { continue }
+    chosen =
+      preference.candidates(label, keyboard).first_where(each => each.spot.letter == answer[at])
+    edits[label.file].push((label.entry, marker.move(label.entry.text, chosen?.spot.at)))
+  }
+
+  List.filled_by(edits.size, file => label_file.rewrite(before.files[file], edits[file]))
+}

@@ -1,0 +1,57 @@
+import ./samples { loaded }
+
+// Repairs one menu, whose labels are given with a | between them. A label that ends in ! is pinned.
+fn repaired(labels: Str, keys: Str = "") -> Text {
+  var menus = "[M]\n", file = ""
+  for at, text in labels.split('|').list() {
+    menus.add("k{at} {if text.ends_with("!") { "pinned" } else { "" }}\n")
+    file.add("k{at} = {text}\n")
+  }
+
+  repair(loaded(menus, [file]), Keyboard(keys)).labels.map(label => label.entry.text).join("|")
+}
+
+test "working choices stay, however poor they are" {
+  expect repaired("Ouvri&r|Fen&être|&?") == "Ouvri&r|Fen&être|&?"
+}
+
+test "in a clash, the label with the best alternative moves, whatever the case" {
+  expect repaired("&Enregistrer sous|Ouv&ert") == "&Enregistrer sous|&Ouvert"
+  expect repaired("&Enregistrer|&enregistrer sous") == "&Enregistrer|enregistrer &sous"
+  expect repaired("&Été|&état final") == "&Été|état &final"
+  expect repaired("&Été|&e\u{301}tat final") == "&Été|e\u{301}tat &final"
+}
+
+test "a word's beginning is favored, and then the earliest letter" {
+  expect repaired("Cotation rapide") == "&Cotation rapide"
+  expect repaired("&Copier|Cotation rapide") == "&Copier|Cotation &rapide"
+  expect repaired("&Copier|Cotation") == "&Copier|C&otation"
+  expect repaired("&Trait|Tracer un arc|&Unité") == "&Trait|Tracer un &arc|&Unité"
+}
+
+test "an accented letter is a last resort, unless the keyboard has a key for it" {
+  expect repaired("Échelle") == "É&chelle"
+  expect repaired("Échelle", keys: "éèàç") == "&Échelle"
+  expect repaired("Œil|µm") == "Œ&il|µ&m"
+  expect repaired("Île|&L|&E") == "&Île|&L|&E"
+}
+
+test "a pin wins a clash, and a pin with no marker gets none" {
+  expect repaired("&Enregistrer sous!|&Exporter|Annuler!")
+    == "&Enregistrer sous!|E&xporter|Annuler!"
+}
+
+test "two pins that clash are refused" {
+  expect repaired("&Ouvrir!|&options!") fails Refusal {
+    problems: ["fr0:2: k0 and k1 are both pinned to O in [M]"],
+  }
+}
+
+test "a label with no free letter loses its marker" {
+  expect repaired("&OK|&O!|&K") == "OK|&O!|&K"
+  expect repaired("…|%s|") == "…|%s|"
+}
+
+test "ampersands, placeholders and hints are left alone" {
+  expect repaired(`&R!|&R&&D\tCtrl+X|%s {nom} ok`) == `&R!|R&&&D\tCtrl+X|%s {nom} &ok`
+}
