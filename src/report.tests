@@ -1,0 +1,38 @@
+import ./preference { Keyboard }
+import ./repair
+import ./samples { loaded }
+
+fn reported(menus: Str, labels: Str, is_saved: Bool = true) -> List<Text> {
+  before = loaded(menus, [labels])
+  describe(before, repair.repair(before, Keyboard("")), is_saved).lines().map(line => copy line)
+}
+
+test "lists each change, and counts the labels that no menu has" {
+  expect reported("[M]\na pinned\nb", "a = &Ouvrir\nb = &Options\nc = &Oui") == [
+    "fr0:2: b: &Options -> O&ptions",
+    "2 labels in 1 menu: 1 changed, 0 without a shortcut.",
+    "Left alone: 1 label in no menu.",
+  ]
+}
+
+test "says who has each letter of a label that gets none, and names its menus" {
+  expect reported("[M]\nok\no pinned\n[N]\nok\nk\n[P]\nk", "ok = &OK\no = &Oui\nk = &Kit", false)
+    == [
+      "fr0:1: ok: &OK -> OK",
+      "fr0:1: ok: no shortcut for \"OK\". Taken: O by o in [M], K by k in [N].",
+      "[M] is crowded: no shortcut for ok.",
+      "[N] is crowded: no shortcut for ok.",
+      "3 labels in 3 menus: 1 to change, 1 without a shortcut.",
+    ]
+}
+
+test "a label with no letters doesn't make a menu crowded, and a pin with no marker is fine" {
+  expect reported("[M]\na\nb pinned", "a = …\nb = Annuler") == [
+    "fr0:1: a: no shortcut for \"…\". It has no letter to mark.",
+    "2 labels in 1 menu: 0 changed, 1 without a shortcut.",
+  ]
+}
+
+test "control characters don't reach the terminal" {
+  expect reported("[M]\na", "a = A\u{1b}c\tF1")[0] == "fr0:1: a: A\u{fffd}c F1 -> &A\u{fffd}c F1"
+}
