@@ -1,5 +1,6 @@
 // An answer that's being worked out. Pinned and working letters are placed at the start and stay.
-// The other labels are open, and can take any of their letters that's free in all of their menus.
+// Any other label that they leave a letter for is open, and can take one that's free in all its
+// menus.
 import ./matching
 import ./puzzle { Choice, Puzzle }
 
@@ -26,15 +27,27 @@ pub fn Board.new(given: Puzzle) -> Board {
   }
 
   clashed = puzzle.clashing(given.menus, given.letters())
+  var unplaced = List<Size>()
   for at, label in given.labels {
     if label.is_pinned or label.letter is not none and not clashed.has(at) {
       board.place([at], [label.letter.map(letter => Choice { letter, cost: 0 })])
     } else {
-      for menu in board.menus_of[at] { board.open_labels[menu].push(at) }
+      unplaced.push(at)
     }
   }
 
+  for label in unplaced {
+    if board.free_choices(label).is_empty() { continue }
+    for menu in board.menus_of[label] { board.open_labels[menu].push(label) }
+  }
+
   board
+}
+
+fn Board.free_choices(self, label: Size) -> List<Choice> {
+  @puzzle.labels[label].choices.filter(
+    choice => not @menus_of[label].any(menu => @used[menu].has(choice.letter))
+  )
 }
 
 pub fn Board.letters(self) -> List<Char?> { @picks.map(pick => pick?.letter) }
@@ -64,10 +77,7 @@ pub fn Board.improve(
   before = labels.map(label => @picks[label])
   cost = before.sum(matching.cost_of)
   @release(labels)
-  options = labels.map(label => @puzzle.labels[label].choices.filter(choice => {
-    not @menus_of[label].any(menu => @used[menu].has(choice.letter))
-  }))
-
+  options = labels.map(label => @free_choices(label))
   if propose(options, cost) is some(after) and after.sum(matching.cost_of) < cost {
     @place(labels, after)
     return true

@@ -17,7 +17,7 @@ pub fn repair(before: Project, keyboard: Keyboard) -> Project {
 
   refuse_clashing_pins(before)
   given = puzzle_of(before, keyboard)
-  files = rewritten(before, keyboard, solver.solve(given))
+  files = rewritten(before, keyboard, solver.solve(given).letters)
 
   // The new files are read back, so that what's checked is what will be saved.
   after = project.load(before.menu_list, files) catch _ { panic("the new files can be read") }

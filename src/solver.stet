@@ -1,12 +1,75 @@
 // Chooses the letters.
 import ./board { Board }
 import ./matching
-import ./puzzle { Puzzle }
+import ./puzzle { Menu, Puzzle }
+import ./search
 
-pub fn solve(given: Puzzle) -> List<Char?> {
-  var state = Board.new(given)
+// `is_doubtful` says that a label has no letter, and that a longer search might have found it one.
+pub data Answer { letters: List<Char?>, is_doubtful: Bool }
+
+// These limit the search by work and not by time, so the same files always get the same letters.
+const group_effort = 200_000  // branches times labels
+const nearby_size = 40
+const nearby_branches = 100
+
+pub fn solve(given: Puzzle) -> Answer {
+  var state = Board.new(given), unsettled = List<Size>()
   match_menus(edit state)
-  state.letters()
+
+  // Groups have no menu in common, so each is searched by itself.
+  var seen = Set<Size>()
+  for first in state.open_labels.flat_map(labels => labels) {
+    if seen.has(first) { continue }
+    group = nearest(state, first, Int.max_value())
+    seen.extend(group)
+    if not search_among(edit state, group, group_effort / group.size) { unsettled.extend(group) }
+  }
+
+  // In a group that was too large, small searches around each disappointed label still help.
+  for label in unsettled {
+    pick = state.picks[label]
+    if pick is none or given.labels[label].letter is some(familiar) and pick?.letter != familiar {
+      _ = search_among(edit state, nearest(state, label, nearby_size), nearby_branches)
+    }
+  }
+
+  match_menus(edit state)
+  is_doubtful = unsettled.any(label => state.picks[label] is none)
+  Answer { letters: state.letters(), is_doubtful }
+}
+
+// The open labels that are linked to this one by a chain of menus, nearest first.
+fn nearest(state: Board, first: Size, limit: Int) -> List<Size> {
+  var labels: List<Size> = [first], seen = Set.of([first]), seen_menus = Set<Size>(), next = 0
+  while next < labels.size {
+    for menu in state.menus_of[labels[next]] {
+      if not seen_menus.add(menu) { continue }
+      for label in state.open_labels[menu] {
+        if labels.size >= limit { return labels }
+        if seen.add(label) { labels.push(label) }
+      }
+    }
+
+    next += 1
+  }
+
+  labels
+}
+
+// Looks for better letters for these labels, and returns true if they now have the best there are.
+fn search_among(edit state: Board, labels: [Size], max_branches: Int) -> Bool {
+  var members = Map<Size, Menu>(), is_complete = false
+  for at, label in labels {
+    for menu in state.menus_of[label] { members.get_or_insert(menu, []).push(at) }
+  }
+
+  _ = state.improve(labels, (options, cost) => {
+    found = search.cheapest(options, members.values(), cost, max_branches)
+    is_complete = found.is_complete
+    found.picks
+  })
+
+  is_complete
 }
 
 // Matches each menu in turn, around the letters of the others, until none can be improved. After

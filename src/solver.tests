@@ -1,3 +1,4 @@
+import random
 import ./puzzle { Choice, Label }
 
 // A label whose letters are given from the best to the worst.
@@ -12,7 +13,7 @@ fn label(choices: Str, letter: Char? = none, is_pinned: Bool = false) -> Label {
 
 fn solved(labels: [Label], menus: [List<Size>]) -> Text {
   given = Puzzle { labels, menus }
-  letters = solve(given)
+  letters = solve(given).letters
   expect given.accepts(letters)
   letters.map(letter => "{letter else '-'}").join("")
 }
@@ -73,5 +74,80 @@ fn has_clashing_pins(given: Puzzle) -> Bool {
 
 test "an answer follows the rules, unless the pins make that impossible" (sketches: Sketches) {
   given = drawn(sketches)
-  expect given.accepts(solve(given)) == not has_clashing_pins(given)
+  expect given.accepts(solve(given).letters) == not has_clashing_pins(given)
+}
+
+test "letters move in a chain of menus to make room at its end" {
+  labels = [label("ab"), label("ab"), label("ab"), label("a")]
+  expect solved(labels, [[0, 1], [1, 2], [2, 3]]) == "baba"
+}
+
+fn cost(given: Puzzle, answer: [Char?]) -> Int {
+  var total = 0
+  for at, each in given.labels {
+    if each.is_pinned or is_working(given, at) { continue }
+    total += each.choices.first_where(choice => choice.letter == answer[at])?.cost
+      else puzzle.no_letter_cost
+  }
+
+  total
+}
+
+fn are_together(given: Puzzle, a: Size, b: Size) -> Bool {
+  a != b and given.menus.any(menu => menu.has(a) and menu.has(b))
+}
+
+fn is_working(given: Puzzle, at: Size) -> Bool {
+  letter = given.labels[at].letter else return false
+  for other, each in given.labels {
+    if each.letter == letter and are_together(given, at, other) { return false }
+  }
+
+  true
+}
+
+// Tries every way to finish an answer, and returns the lowest cost.
+fn lowest_cost(given: Puzzle, start: [Char?]) -> Int? {
+  at = start.size
+  if at == given.labels.size { return cost(given, start) }
+  next = given.labels[at]
+  var letters: List<Char?> = [next.letter]
+  if not next.is_pinned and not is_working(given, at) {
+    letters = [none]
+    for choice in next.choices { letters.push(choice.letter) }
+  }
+
+  for other, taken in start {
+    if taken is not none and are_together(given, at, other) {
+      letters.retain(each => each != taken)
+    }
+  }
+
+  letters.filter_map(letter => lowest_cost(given, start + [letter])).min()
+}
+
+test "a small puzzle gets the cheapest answer that there is" (sketches: Sketches) {
+  given = drawn(sketches)
+  lowest = lowest_cost(given, []) else {
+    expect has_clashing_pins(given)
+    return
+  }
+
+  answer = solve(given)
+  expect cost(given, answer.letters) == lowest and not answer.is_doubtful
+}
+
+test "so does a tangled one, whose labels are all open" (seed: u32) {
+  var rng = random.new(seed), labels = List<Label>()
+  for _ in 0..7 {
+    choices =
+      rng.sample("abcd".char_list(), 3).map(letter => Choice { letter, cost: u32(rng.below(50)) })
+    labels.push(Label { letter: none, is_pinned: false, choices })
+  }
+
+  everyone = List.filled_by(7, at => Size(at))
+  menus = everyone.map(at => Set.of(rng.sample(everyone, 2) + [at]).keys())
+  given = Puzzle { labels, menus }
+  answer = solve(given)
+  expect given.accepts(answer.letters) and cost(given, answer.letters) == lowest_cost(given, [])
 }
