@@ -8,9 +8,10 @@ import ./search
 pub data Answer { letters: List<Char?>, is_doubtful: Bool }
 
 // These limit the search by work and not by time, so the same files always get the same letters.
-const group_effort = 200_000  // branches times labels
-const nearby_size = 40
-const nearby_branches = 100
+// An effort is a number of branches times the number of labels in each.
+const group_effort = 2_000_000
+const nearby_effort = 40_000
+const nearby_sizes = [40, 120, 360]
 
 pub fn solve(given: Puzzle) -> Answer {
   var state = Board.new(given), unsettled = List<Size>()
@@ -25,11 +26,13 @@ pub fn solve(given: Puzzle) -> Answer {
     if not search_among(edit state, group, group_effort / group.size) { unsettled.extend(group) }
   }
 
-  // In a group that was too large, small searches around each disappointed label still help.
-  for label in unsettled {
-    pick = state.picks[label]
-    if pick is none or given.labels[label].letter is some(familiar) and pick?.letter != familiar {
-      _ = search_among(edit state, nearest(state, label, nearby_size), nearby_branches)
+  // In a group that was too large, smaller searches around each disappointed label still help.
+  for size in nearby_sizes {
+    for label in unsettled {
+      pick = state.picks[label]
+      if pick is none or given.labels[label].letter is some(familiar) and pick?.letter != familiar {
+        _ = search_among(edit state, nearest(state, label, size), nearby_effort / size)
+      }
     }
   }
 

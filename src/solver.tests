@@ -151,3 +151,50 @@ test "so does a tangled one, whose labels are all open" (seed: u32) {
   answer = solve(given)
   expect given.accepts(answer.letters) and cost(given, answer.letters) == lowest_cost(given, [])
 }
+
+// Each label has a hidden letter that would work, and three others that it prefers.
+fn with_hidden_answer(seed: Int, menu_count: Size) -> Puzzle {
+  var rng = random.new(seed), labels = List<Label>(), menus = List<Menu>()
+  alphabet = "abcdefghijklmn".char_list()
+  var by_hidden_letter = List.filled(alphabet.size, List<Size>())
+  for _ in 0..menu_count {
+    var menu = List<Size>()
+    for hidden in rng.sample(List.filled_by(alphabet.size, at => at), 12) {
+      if rng.chance(0.2) and rng.choice(by_hidden_letter[hidden]) is some(shared) {
+        menu.push(shared)
+        continue
+      }
+
+      others = rng.sample(alphabet.filter(letter => letter != alphabet[hidden]), 3)
+      menu.push(labels.size)
+      by_hidden_letter[hidden].push(labels.size)
+      labels.push(label((others + [alphabet[hidden]]).map(letter => "{letter}").join("")))
+    }
+
+    menus.push(menu)
+  }
+
+  Puzzle { labels, menus }
+}
+
+test "every label gets a letter in a hundred tight menus that share labels" {
+  set_time_limit(120s)
+  given = with_hidden_answer(each(0..3), 100)
+  answer = solve(given)
+  expect given.accepts(answer.letters) and not answer.letters.has(none) and not answer.is_doubtful
+}
+
+// Every two labels share a menu, and there's a letter too few. No single menu shows that.
+test "the search gives up on a hopeless tangle, and says so" {
+  set_time_limit(120s)
+  labels = List.filled(14, label("abcdefghijklm"))
+  var menus = List<Menu>()
+  for a in 0..14 {
+    for b in 0..a { menus.push([a, b]) }
+  }
+
+  given = Puzzle { labels, menus }
+  answer = solve(given)
+  expect given.accepts(answer.letters) and answer.is_doubtful
+  expect answer.letters.count(letter => letter is none) == 1
+}
