@@ -44,9 +44,10 @@ fn run(options: Options) -> Outcome {
   }
 
   before = project.load(menu_list, sources)
-  after = repair.repair(before, Keyboard(options.keys))
+  repaired = repair.repair(before, Keyboard(options.keys))
+  after = repaired.after
   if not options.check { save(options.files, snapshots, after.files) }
-  io.write_stdout(report.describe(before, after, is_saved: not options.check)) catch e {
+  io.write_stdout(report.describe(before, repaired, is_saved: not options.check)) catch e {
     complain("the report is incomplete: {e}")
     return :write_failed
   }

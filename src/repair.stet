@@ -8,16 +8,20 @@ import ./puzzle { Choice, Puzzle }
 import ./solver
 import ./source { Refusal, Source }
 
-pub fn repair(before: Project, keyboard: Keyboard) -> Project {
+// `is_doubtful` says that a longer search might have given one more label a shortcut.
+pub data Repair { after: Project, is_doubtful: Bool }
+
+pub fn repair(before: Project, keyboard: Keyboard) -> Repair {
   claim if succeeds {
-    puzzle.follows_rules(puzzle_of(before, keyboard), result.letters())
+    puzzle.follows_rules(puzzle_of(before, keyboard), result.after.letters())
   }
 
-  claim if succeeds { has_same_wording(before, result) }
+  claim if succeeds { has_same_wording(before, result.after) }
 
   refuse_clashing_pins(before)
   given = puzzle_of(before, keyboard)
-  files = rewritten(before, keyboard, solver.solve(given).letters)
+  answer = solver.solve(given)
+  files = rewritten(before, keyboard, answer.letters)
 
   // The new files are read back, so that what's checked is what will be saved.
   after = project.load(before.menu_list, files) catch _ { panic("the new files can be read") }
@@ -25,7 +29,7 @@ pub fn repair(before: Project, keyboard: Keyboard) -> Project {
     panic("the new files follow the rules")
   }
 
-  after
+  Repair { after, is_doubtful: answer.is_doubtful }
 }
 
 fn puzzle_of(given: Project, keyboard: Keyboard) -> Puzzle {

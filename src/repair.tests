@@ -8,7 +8,9 @@ fn repaired(labels: Str, keys: Str = "") -> Text {
     file.add("k{at} = {text}\n")
   }
 
-  repair(loaded(menus, [file]), Keyboard(keys)).labels.map(label => label.entry.text).join("|")
+  repair(loaded(menus, [file]), Keyboard(keys)).after.labels
+    .map(label => label.entry.text)
+    .join("|")
 }
 
 test "working choices stay, however poor they are" {

@@ -3,15 +3,20 @@ import printf
 import unicode
 import ./letters
 import ./project { Label, Project }
+import ./repair { Repair }
 
 // A pin with no marker is the user's own choice, so it isn't a lack.
 pub fn lacks_shortcut(label: Label) -> Bool { label.letter() is none and not label.is_pinned }
 
-pub fn describe(before: Project, after: Project, is_saved: Bool) -> Text {
+pub fn describe(before: Project, repaired: Repair, is_saved: Bool) -> Text {
+  after = repaired.after
   var lines = changes(before, after)
   changed = lines.size
   lacks = explain_lacks(after)
   lines += lacks + crowded_menus(after)
+  if repaired.is_doubtful {
+    lines.push("The menus are too tangled to try every arrangement, so a better one may exist.")
+  }
 
   sizes = "{after.labels.size.with_noun("label", "labels")} in {after.menus.size.with_noun("menu", "menus")}"
   verb = if is_saved { "changed" } else { "to change" }

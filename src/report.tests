@@ -36,3 +36,9 @@ test "a label with no letters doesn't make a menu crowded, and a pin with no mar
 test "control characters don't reach the terminal" {
   expect reported("[M]\na", "a = A\u{1b}c\tF1")[0] == "fr0:1: a: A\u{fffd}c F1 -> &A\u{fffd}c F1"
 }
+
+test "says when the search was cut short" {
+  given = loaded("[M]\na\nb", ["a = &A\nb = A"])
+  text = describe(given, Repair { after: given, is_doubtful: true }, true)
+  expect text.contains("a better one may exist.\n2 labels in 1 menu")
+}
