@@ -33,7 +33,20 @@ table Outcome  | exit_code: u8 {
 // Saving stopped, after `saved_count` files had been replaced.
 data SaveError { cause: Text, saved_count: Int }
 
+claim never uses files except [
+  io.read,
+  file_changes.snapshot,
+  file_changes.Snapshot.replace_if_unchanged,
+]
+
 fn run(options: Options) -> Outcome {
+  claim if options.check { file_changes.Snapshot.replace_if_unchanged never called }
+  claim before file_changes.Snapshot.replace_if_unchanged(_, _, bytes) {
+    any repair.repair(_, _) returned checked {
+      any file in checked.after.files { file.bytes == bytes }
+    }
+  }
+
   menu_list = Source { name: options.menus.text(), bytes: io.read(options.menus.path()) }
   var snapshots = List<Snapshot>(), sources = List<Source>()
   for file in options.files {
