@@ -103,9 +103,11 @@ fn Branch.find_clash(self, layout: Layout) -> (Size, Choice)? {
 }
 
 fn Branch.keeping(self, layout: Layout, label: Size, pick: Choice) -> Branch {
-  neighbors = layout.menus
-    .filter(menu => menu.has(label))
-    .flat_map(menu => menu.filter(other => other != label))
+  var neighbors = List<Size>()
+  for menu in layout.menus {
+    if menu.has(label) { neighbors.extend(menu.filter(other => other != label)) }
+  }
+
   var narrowed = copy self
   narrowed.options[label] = Frozen.of([pick])
   narrowed.without(layout, neighbors, pick.letter)
