@@ -29,12 +29,19 @@ pub fn spots(wording: Str) -> List<Spot> {
     character = unicode.first_graphemes(rest, 1)
     letter = letter_of(character)
     is_word_part = unicode.is_letter(letter) or unicode.is_digit(letter)
+    is_visible = is_word_part or unicode.is_punctuation_or_symbol(letter)
+    if is_visible and letter != '&' and not is_entity_name(rest) {
+      // Chinese, Japanese and Korean characters are the wide ones, and no key types them.
+      is_typed = is_word_part and unicode.char_width(letter) == 1
+      place: Place = if not is_typed {
+        :symbol
+      } else if is_in_word {
+        :inside_word
+      } else {
+        :word_start
+      }
 
-    // Chinese, Japanese and Korean characters are the wide ones, and no key types them.
-    if is_word_part and unicode.char_width(letter) == 1 {
-      found.push(Spot { at, letter, place: if is_in_word { :inside_word } else { :word_start } })
-    } else if unicode.is_punctuation_or_symbol(letter) and letter != '&' or is_word_part {
-      found.push(Spot { at, letter, place: :symbol })
+      found.push(Spot { at, letter, place })
     }
 
     is_in_word = is_word_part
@@ -86,4 +93,13 @@ fn is_tag(text: Str) -> Bool {
   rest = text[1..].trim_prefix("/")
   end = rest.skip(0, tag_part)
   tags.has(rest[..end].lower_ascii()) and rest.get(end) is '>' | '/' | ' '
+}
+
+const entity_part = ascii_set_where(c => c.is_letter() or c.is_digit() or c == '#')
+const longest_entity_name = 31
+
+// An & before this text would make an HTML entity, such as &nbsp; or &#160;.
+pub fn is_entity_name(text: Str) -> Bool {
+  end = text.first_bytes(longest_entity_name).skip(0, entity_part)
+  end > 1 and text.get(end) == ';'
 }

@@ -101,7 +101,7 @@ table Mistake | message: Str {
 fn read_label(file: Size, entry: Entry) -> Label {
   unmarked = marker.read(entry.text)
   wording = unmarked.wording.utf8() else panic("taking out ampersands leaves valid UTF-8")
-  if unmarked.marks.any(at => is_entity_name(wording[at..])) { fail Mistake.entity }
+  if unmarked.marks.any(at => letters.is_entity_name(wording[at..])) { fail Mistake.entity }
   marked: Spot? = match unmarked.marks {
     [] => none
     [at] => letters.spots(wording).first_where(spot => spot.at == at) else fail Mistake.misplaced
@@ -109,11 +109,4 @@ fn read_label(file: Size, entry: Entry) -> Label {
   }
 
   Label { file, entry, wording, marked }
-}
-
-const entity_part = ascii_set_where(c => c.is_letter() or c.is_digit() or c == '#')
-
-fn is_entity_name(text: Str) -> Bool {
-  end = text.skip(0, entity_part)
-  end > 1 and text.get(end) == ';'
 }

@@ -57,3 +57,17 @@ test "a label with no free letter loses its marker" {
 test "ampersands, placeholders and hints are left alone" {
   expect repaired(`&R!|&R&&D\tCtrl+X|%s {nom} ok`) == `&R!|R&&&D\tCtrl+X|%s {nom} &ok`
 }
+
+// These are the pieces that mean something in a label, and characters that join their neighbors.
+const awkward = "& && % s \\ t u \{ } < b > ; # \t \r = é \u{301} \u{200d} \u{600} 開 ß İ 1".split(
+  ' '
+).map(piece => copy piece) + [" "]
+
+test "a marker never makes an HTML entity" { expect repaired("Champ;") == "Cham&p;" }
+
+test "an awkward label is either refused or repaired" (first: List<u8>, second: List<u8>) {
+  texts = [first, second].map(pieces => pieces.map(at => awkward[Int(at) % awkward.size]).join(""))
+  before = loaded("[M]\na\nb", ["a = {texts[0]}\nb = {texts[1]}"]) catch _ { return }
+  once = repair(before, Keyboard("")).after
+  expect repair(once, Keyboard("")).after.files == once.files
+}
