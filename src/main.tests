@@ -126,3 +126,113 @@ test "an edit that's made during a run is reported, and a second run finishes th
     expect read_file("dialogs") == repaired_dialog_labels + note
   })
 }
+
+// Generated labels are made of a few pieces, so that they often clash. `letter` is the shortcut
+// that a piece gives if it's marked.
+table Piece     | text: Str  | letter: Char? {
+  small_a       | "a"        | 'a'
+  capital_a     | "A"        | 'a'
+  small_b       | "b"        | 'b'
+  small_e       | "e"        | 'e'
+  acute         | "é"        | 'é'
+  capital_acute | "E\u{301}" | 'é'
+  gap           | " … "      | none
+  ampersand     | "&&"       | none
+  placeholder   | `{ab}`     | none
+}
+
+data Sketch { pieces: List<Piece>, mark: u8?, is_pinned: Bool, is_in: [Bool; 3] }
+type Sketches = List<Sketch> where it.size <= 8
+
+// The piece that has the marker at first.
+fn Sketch.marked(self) -> Int? {
+  at = Int(try @mark) % max(@pieces.size, 1)
+  if @pieces.get(at)?.letter is none { none } else { at }
+}
+
+fn Sketch.line(self, key: Int, marked: Int?) -> Text {
+  var line = "k{key} = "
+  for at, piece in @pieces {
+    line.add(if at == marked { "&{piece.text}" } else { piece.text })
+  }
+
+  line + "\n"
+}
+
+// Says whether a label that's visible together with this one has the letter.
+fn is_taken(sketches: [Sketch], letters: [Char?], label: Int, letter: Char?) -> Bool {
+  for other, sketch in sketches {
+    is_beside = [0, 1, 2].any(menu => sketch.is_in[menu] and sketches[label].is_in[menu])
+    if other != label and is_beside and letter is not none and letters[other] == letter {
+      return true
+    }
+  }
+
+  false
+}
+
+test "the saved file follows every rule, judged without the program's own code" (sketches: Sketches)
+    with scenarios {
+  var list = "", original = "", before = List<Char?>(), pins = List<Char?>()
+  for menu in 0..3 {
+    list.add("[M{menu}]\n")
+    for key, sketch in sketches {
+      if sketch.is_in[menu] {
+        list.add(if sketch.is_pinned { "k{key} pinned\n" } else { "k{key}\n" })
+      }
+    }
+  }
+
+  for key, sketch in sketches {
+    original.add(sketch.line(key, sketch.marked()))
+    before.push(if sketch.marked() is some(at) { sketch.pieces[at].letter } else { none })
+    pins.push(if sketch.is_pinned { before[key] } else { none })
+  }
+
+  with_tool(() => {
+    write_file("menus", list)
+    write_file("main", original)
+    outcome = run_command("--menus menus main")
+    saved = read_file("main") else panic("the file is gone")
+    for key, pin in pins {
+      if is_taken(sketches, pins, key, pin) {
+        expect outcome.exit_code == 2 and saved == original
+        return
+      }
+    }
+
+    // Each line has to be its old self, with a marker on one of its letters or on none.
+    var rest = saved[..], after = List<Char?>()
+    for key, sketch in sketches {
+      marked = List
+        .filled_by(sketch.pieces.size, at => at)
+        .first_where(
+          at => sketch.pieces[at].letter is not none and rest.starts_with(sketch.line(key, at))
+        )
+      rest = rest.strip_prefix(sketch.line(key, marked)) else panic("the wording of k{key} changed")
+      after.push(if marked is some(at) { sketch.pieces[at].letter } else { none })
+      is_working = before[key] is not none and not is_taken(sketches, before, key, before[key])
+      if sketch.is_pinned or is_working or not sketch.is_in.has(true) {
+        expect marked == sketch.marked()
+      }
+    }
+
+    expect rest == ""
+    var exit_code = 0
+    for key, sketch in sketches {
+      expect not is_taken(sketches, after, key, after[key])
+      is_lacking = after[key] is none and not sketch.is_pinned and sketch.is_in.has(true)
+      expect outcome.stdout.contains("k{key}: no shortcut") == is_lacking
+      if is_lacking {
+        exit_code = 1
+        expect sketch.pieces.all(
+          piece => piece.letter is none or is_taken(sketches, after, key, piece.letter)
+        )
+      }
+    }
+
+    expect outcome.exit_code == exit_code
+    expect run_command("--menus menus main").stdout.contains(": 0 changed")
+      and read_file("main") == saved
+  })
+}

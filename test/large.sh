@@ -1,0 +1,37 @@
+#!/bin/sh
+# Runs the built program, $PROGRAM, on 3,000 dialogs that share labels, and on one huge menu.
+set -eu
+
+awk 'BEGIN {
+  count = split("ouvrir calque cotation hachure trait zoom grille objet bloc texte style couleur " \
+    "miroir ajuster raccord cercle arc point vue plan angle rayon largeur masquer symbole", words)
+  for (label = 0; label < 30000; label++) {
+    text = words[label * 7 % count + 1] " " words[int(label / 3) * 11 % count + 1]
+    print "k" label " = " (label % 5 ? "&" : "") text > "labels"
+    if (label % 10 == 0) {
+      print "[M" label "]" > "menus"
+      if (label > 0) print "k" (label * 13 % 997) % label > "menus"
+    }
+    print "k" label > "menus"
+  }
+}'
+cp labels original
+
+"$PROGRAM" --menus menus labels > out
+grep -q '^30,000 labels in 3,000 menus: .* 0 without a shortcut' out
+"$PROGRAM" --check --menus menus labels > out
+
+# Only markers moved, and each menu's marked letters are all different.
+tr -d '&' < original > expected
+tr -d '&' < labels | cmp - expected
+awk 'NR == FNR { letter[$1] = substr($0, index($0, "&") + 1, 1); next }
+  /^\[/ { menu = $1; next }
+  seen[menu, letter[$1]]++ { print "clash in " menu; exit 1 }' labels menus
+
+# With every label in one menu, the alphabet runs out.
+{ echo '[All]'; cut -d ' ' -f 1 labels; } > menus
+code=0
+"$PROGRAM" --menus menus labels > out || code=$?
+test "$code" = 1
+grep -q '^\[All\] is crowded' out
+test "$(grep -c '&' labels)" = "$(cut -d = -f 2 expected | fold -w 1 | grep '[a-z]' | sort -u | wc -l | tr -d ' ')"
