@@ -20,6 +20,7 @@ fn Keyboard.has_key(self, letter: Char) -> Bool {
 const new_letter_cost = 1 << 21
 const extra_keystroke_cost = 1 << 12
 const inside_word_cost = 32
+const minor_word_cost = 16
 const last_rank = 15  // Of two spots of a kind, the earlier is better, up to this many.
 
 pub data Candidate { spot: Spot, cost: Cost }
@@ -28,12 +29,14 @@ pub data Candidate { spot: Spot, cost: Cost }
 pub fn candidates(label: Label, keyboard: Keyboard) -> List<Candidate> {
   var best = Map<Char, Candidate>(), starts = 0, insides = 0
   if label.marked is some(spot) { best.put(spot.letter, Candidate { spot, cost: 0 }) }
-  for spot in letters.spots(label.wording) {
+  spots = letters.spots(label.wording)
+  for at, spot in spots {
     var cost = new_letter_cost
       + if keyboard.has_key(spot.letter) { 0 } else { extra_keystroke_cost }
     match spot.place {
       :symbol => continue
       :word_start => {
+        if starts_minor_word(label.wording, spots[at..]) { cost += minor_word_cost }
         cost += min(starts, last_rank)
         starts += 1
       }
@@ -48,4 +51,11 @@ pub fn candidates(label: Label, keyboard: Keyboard) -> List<Candidate> {
   }
 
   best.values()
+}
+
+// A lowercase word of one or two letters, such as the "de" of "Options de tracé", is hard to
+// remember.
+fn starts_minor_word(wording: Str, spots: [Spot]) -> Bool {
+  is_long = spots.size >= 3 and spots[1..3].all(spot => spot.place == :inside_word)
+  not is_long and wording[spots[0].at..].chars.first() is some(first) and unicode.is_lower(first)
 }

@@ -31,6 +31,12 @@ test "a word's beginning is favored, and then the earliest letter" {
   expect repaired("&Trait|Tracer un arc|&Unité") == "&Trait|Tracer un &arc|&Unité"
 }
 
+test "a word like de comes after the other words, and before the middle of one" {
+  expect repaired("&Ouvrir|Options de tracé") == "&Ouvrir|Options de &tracé"
+  expect repaired("&Ouvrir|&Trait|Options de tracé") == "&Ouvrir|&Trait|Options &de tracé"
+  expect repaired("&Arc|Axe X local") == "&Arc|Axe &X local"
+}
+
 test "an accented letter is a last resort, unless the keyboard has a key for it" {
   expect repaired("Échelle") == "É&chelle"
   expect repaired("Échelle", keys: "éèàç") == "&Échelle"
