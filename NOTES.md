@@ -17,3 +17,19 @@
 5. A shortcut that already works stays where it is.
 6. No label goes without a shortcut while one of its letters is free.
 7. A label file is never left half written, and a run that only checks changes nothing.
+
+## Other rules
+- An existing marker on an accented letter or a symbol, as in `&?`, works unless it clashes. A new
+  marker only goes on a letter or a digit, and never on a Chinese, Japanese or Korean character.
+- É and é are one shortcut, however they're encoded, and e is another. I, i, İ and ı are all one.
+- No marker goes in a placeholder (`%s`, `%1`, `{name}`), an escape (`\n`, `\u00e9`), a common HTML
+  tag, or the hint after a tab or `\t`. Nor does one go where it would spell an entity, as `&amp;`.
+- The start of a lowercase word of one or two letters, such as "de", ranks below other words' starts.
+- A label that gets no shortcut loses its marker, and every menu that it's in is called crowded,
+  unless it has no letters at all.
+- A label in a menu is refused if its `&` may be part of the wording: it has two markers, an HTML
+  entity, or a marker on a space, a placeholder or nothing. A lone `R&D` is read as a marker on D.
+- A key that's defined twice, or that's in a menu and in no label file, is refused. So are a key
+  that's twice in one menu, two menus with one name, and a list with no menus.
+- The same files always get the same letters, and a second run changes nothing.
+- A file with no changes isn't written.
