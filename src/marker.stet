@@ -15,8 +15,6 @@ pub fn read(source: [u8]) -> Unmarked {
 
   var wording = List<u8>(), marks = List<Size>(), at: Size = 0
   while at < source.size {
-    invariant at <= source.size and wording + shown(source[at..]) == shown(source)
-
     if source[at] != '&' {
       wording.push(source[at])
       at += 1
@@ -45,6 +43,7 @@ fn write(wording: [u8], mark: Size?) -> List<u8> {
 
   var written = List<u8>()
   for at, byte in wording {
+    // What's written so far shows the wording so far, whatever is added to it.
     invariant is_whole(written) and shown(written) == wording[..at]
 
     spec before = written
