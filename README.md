@@ -62,16 +62,18 @@ it, or take the marker off one of those, and run the command again.
 
 ## What's proved, and what's tested
 
-**Proved:** moving a marker doesn't change what a label shows. `--check` saves nothing. Whatever is
-saved is a file that passed the check below.
+**Proved:** moving a marker leaves a label's other characters as they were, including its
+ampersands. `--check` saves nothing. Whatever is saved is a file that passed the check below.
 
 **Checked on every run,** on the new files before they're saved, by a check that's proved to let no
 breach through: no two labels in a menu have the same letter, even if one is in other menus too;
 pinned and working letters are unchanged; no label goes without a letter while one of its own is
 free; and the wording is the same.
 
-**Only tested:** reading the files, which that check relies on, including which characters can be
-marked and which are the same letter in another case; that the rest of each file is kept, and goes
-back to the right name; that the search finds an answer, and for small cases the best one; the
-report; and saving during a crash, an edit or a second run. Each file is replaced whole, but a crash
-can come between two files, and another run then finishes the work.
+**Only tested:**
+- Reading the files, which that check relies on. That includes telling letters from placeholders,
+  and which letters are the same in another case.
+- That the rest of each file is kept, and that it's saved under the right name.
+- That the search finds an answer, and in small cases the best one. The report.
+- Saving during a crash, an edit or a second run. Each file is replaced whole, but a crash can come
+  between two files, and another run then finishes the work.
