@@ -1,8 +1,8 @@
 // An answer that's being worked out. Pinned and working letters are placed at the start and stay.
 // Any other label that they leave a letter for is open, and can take one that's free in all its
 // menus.
-import ./matching
-import ./puzzle { Choice, Puzzle }
+import ./matching { Total }
+import ./puzzle { Choice, Cost, Puzzle }
 
 pub type Board {
   puzzle: read Puzzle,
@@ -30,7 +30,7 @@ pub fn Board.new(given: Puzzle) -> Board {
   var unplaced = List<Size>()
   for at, label in given.labels {
     if label.is_pinned or label.letter is not none and not clashed.has(at) {
-      board.place([at], [label.letter.map(letter => Choice { letter, cost: 0 })])
+      board.place([at], [label.letter.map(letter => Choice { letter, cost: Cost {} })])
     } else {
       unplaced.push(at)
     }
@@ -72,13 +72,13 @@ fn Board.release(edit self, labels: [Size]) {
 pub fn Board.improve(
   edit self,
   labels: [Size],
-  propose: fn([List<Choice>], Int) -> List<Choice?>?,
+  propose: fn([List<Choice>], Total) -> List<Choice?>?,
 ) -> Bool {
   before = labels.map(label => @picks[label])
-  cost = before.sum(matching.cost_of)
+  cost = matching.total(before)
   @release(labels)
   options = labels.map(label => @free_choices(label))
-  if propose(options, cost) is some(after) and after.sum(matching.cost_of) < cost {
+  if propose(options, cost) is some(after) and matching.total(after) < cost {
     @place(labels, after)
     return true
   }

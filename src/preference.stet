@@ -15,12 +15,9 @@ fn Keyboard.has_key(self, letter: Char) -> Bool {
   letter is 'a'..='z' | '0'..='9' or @extra_keys.has(letter)
 }
 
-// The solver adds these up over all the labels. Each is so much larger than the next that it would
-// take dozens of the lesser kind to outweigh one, and `no_letter_cost` is far above them all.
-const new_letter_cost = 1 << 21
-const extra_keystroke_cost = 1 << 12
-const inside_word_cost = 32
-const minor_word_cost = 16
+// The solver adds up the ranks of all the labels, and the lowest sum is best.
+const inside_word_rank = 32
+const minor_word_rank = 16
 const last_rank = 15  // Of two spots of a kind, the earlier is better, up to this many.
 
 pub data Candidate { spot: Spot, cost: Cost }
@@ -28,26 +25,27 @@ pub data Candidate { spot: Spot, cost: Cost }
 // The best spot for each letter. The one that's marked now costs nothing.
 pub fn candidates(label: Label, keyboard: Keyboard) -> List<Candidate> {
   var best = Map<Char, Candidate>(), starts = 0, insides = 0
-  if label.marked is some(spot) { best.put(spot.letter, Candidate { spot, cost: 0 }) }
+  if label.marked is some(spot) { best.put(spot.letter, Candidate { spot, cost: Cost {} }) }
   spots = letters.spots(label.wording)
   for at, spot in spots {
-    var cost = new_letter_cost
-      + if keyboard.has_key(spot.letter) { 0 } else { extra_keystroke_cost }
+    var rank = 0
     match spot.place {
       :symbol => continue
       :word_start => {
-        if starts_minor_word(label.wording, spots[at..]) { cost += minor_word_cost }
-        cost += min(starts, last_rank)
+        if starts_minor_word(label.wording, spots[at..]) { rank += minor_word_rank }
+        rank += min(starts, last_rank)
         starts += 1
       }
       :inside_word => {
-        cost += inside_word_cost + min(insides, last_rank)
+        rank += inside_word_rank + min(insides, last_rank)
         insides += 1
       }
     }
 
-    if best.get(spot.letter) is some(known) and known.cost <= cost { continue }
-    best.put(spot.letter, Candidate { spot, cost: u32(cost) })
+    if best.get(spot.letter) is some(known) and known.cost.rank <= rank { continue }
+    needs_extra_key = not keyboard.has_key(spot.letter)
+    cost = Cost { is_unfamiliar: true, needs_extra_key, rank: u8(rank) }
+    best.put(spot.letter, Candidate { spot, cost })
   }
 
   best.values()

@@ -1,9 +1,8 @@
 // The problem with the text taken out of it, and the rules that an answer has to follow.
 // A label is known by its position, and an answer has a letter or none at each position.
 
-// Any letter is better than none.
-pub const no_letter_cost: u32 = 1 << 31
-pub type Cost = u32 where it < no_letter_cost
+// What's lost by giving a label some letter, from the most serious loss to the least.
+pub data Cost { is_unfamiliar: Bool = false, needs_extra_key: Bool = false, rank: u8 = 0 }
 
 // A letter that a label could have. The cheaper ones are preferred. A label lists each letter once.
 pub data Choice { letter: Char, cost: Cost }

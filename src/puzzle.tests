@@ -1,5 +1,9 @@
 fn label(letter: Char?, choices: Str, is_pinned: Bool = false) -> Label {
-  Label { letter, is_pinned, choices: choices.chars.map(each => Choice { letter: each, cost: 0 }) }
+  Label {
+    letter,
+    is_pinned,
+    choices: choices.chars.map(each => Choice { letter: each, cost: Cost {} }),
+  }
 }
 
 test "labels clash only where they're visible together" {

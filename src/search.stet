@@ -3,7 +3,7 @@
 // Each label is given one of its menus as a home, and each home is matched by itself. That ignores
 // some clashes, so no real answer can be cheaper. If one of them happens, the search tries both
 // ways out: the visiting label keeps the letter and its neighbors can't have it, or it gives it up.
-import ./matching
+import ./matching { Total }
 import ./puzzle { Choice, Menu }
 
 // `picks` is the cheapest answer found, if one beat the cost that was given.
@@ -12,14 +12,18 @@ pub data Found { picks: List<Choice?>?, is_complete: Bool }
 type Layout { menus: List<Menu>, homes: List<Menu>, home_of: List<Size> }
 
 // What each label may still choose from, and the matchings of the homes.
-type Branch { options: List<Frozen<List<Choice>>>, picks: List<Choice?>, cost: Int = 0 }
+type Branch {
+  options: List<Frozen<List<Choice>>>,
+  picks: List<Choice?>,
+  cost: Total = (0, 0, 0, 0),
+}
 
 // The menus hold positions in `options`, and every label is in one. The problem is as hard as
 // coloring a graph, so the search stops after `max_branches`.
 pub fn cheapest(
   options: [List<Choice>],
   menus: [Menu],
-  cost_to_beat: Int,
+  cost_to_beat: Total,
   max_branches: Int,
 ) -> Found {
   layout = Layout.new(options.size, menus)
@@ -80,7 +84,7 @@ fn Branch.rematch(edit self, layout: Layout, homes: Set<Size>) {
     }
   }
 
-  @cost = @picks.sum(matching.cost_of)
+  @cost = matching.total(@picks)
 }
 
 // Returns a label that clashes in a menu that isn't its home, with its pick.

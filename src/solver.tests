@@ -1,5 +1,5 @@
 import random
-import ./puzzle { Choice, Label }
+import ./puzzle { Choice, Cost, Label }
 
 // A label whose letters are given from the best to the worst.
 fn label(choices: Str, letter: Char? = none, is_pinned: Bool = false) -> Label {
@@ -7,7 +7,10 @@ fn label(choices: Str, letter: Char? = none, is_pinned: Bool = false) -> Label {
   Label {
     letter,
     is_pinned,
-    choices: List.filled_by(ranked.size, at => Choice { letter: ranked[at], cost: u8(at) }),
+    choices: List.filled_by(ranked.size, at => Choice {
+      letter: ranked[at],
+      cost: Cost { rank: u8(at) },
+    }),
   }
 }
 
@@ -45,7 +48,7 @@ table Letter | char: Char {
   d          | 'd'
 }
 
-data Sketch { costs: [u8?; 4], letter: Letter?, is_pinned: Bool, is_in: [Bool; 4] }
+data Sketch { costs: [Cost?; 4], letter: Letter?, is_pinned: Bool, is_in: [Bool; 4] }
 type Sketches = List<Sketch> where it.size <= 6
 
 fn drawn(sketches: [Sketch]) -> Puzzle {
@@ -82,12 +85,19 @@ test "letters move in a chain of menus to make room at its end" {
   expect solved(labels, [[0, 1], [1, 2], [2, 3]]) == "baba"
 }
 
+// With so few labels, these weights keep the parts of a cost far apart.
+fn weight(cost: Cost) -> Int {
+  (if cost.is_unfamiliar { 1 << 30 } else { 0 })
+    + (if cost.needs_extra_key { 1 << 20 } else { 0 })
+    + Int(cost.rank)
+}
+
 fn cost(given: Puzzle, answer: [Char?]) -> Int {
   var total = 0
   for at, each in given.labels {
     if each.is_pinned or is_working(given, at) { continue }
-    total += each.choices.first_where(choice => choice.letter == answer[at])?.cost
-      else puzzle.no_letter_cost
+    pick = each.choices.first_where(choice => choice.letter == answer[at])
+    total += if pick is some(choice) { weight(choice.cost) } else { 1 << 40 }
   }
 
   total
@@ -140,8 +150,8 @@ test "a small puzzle gets the cheapest answer that there is" (sketches: Sketches
 test "so does a tangled one, whose labels are all open" (seed: u32) {
   var rng = random.new(seed), labels = List<Label>()
   for _ in 0..7 {
-    choices =
-      rng.sample("abcd".char_list(), 3).map(letter => Choice { letter, cost: u32(rng.below(50)) })
+    choices = rng.sample("abcd".char_list(), 3)
+      .map(letter => Choice { letter, cost: Cost { rank: u8(rng.below(50)) } })
     labels.push(Label { letter: none, is_pinned: false, choices })
   }
 

@@ -1,0 +1,36 @@
+// A chain of labels, in which each prefers its own letter and can also take the next one. The label
+// in front of them has `first`, and can also take the chain's first letter, which moves them all.
+fn does_chain_move(size: Size, first: Cost?, moved: Cost) -> Bool {
+  var options: List<List<Choice>> = [[Choice { letter: letter(1), cost: Cost {} }]]
+  if first is some(cost) { options[0].push(Choice { letter: letter(0), cost }) }
+  for at in 1..=size {
+    options.push([
+      Choice { letter: letter(at), cost: Cost {} },
+      Choice { letter: letter(at + 1), cost: moved },
+    ])
+  }
+
+  picks = cheapest(options)
+  picks[0]?.letter == letter(1) and not picks.has(none)
+}
+
+fn letter(number: Int) -> Char {
+  Char.of(u32(0x100 + number)) else panic("it's a small number")
+}
+
+test "in a menu of 250 labels, one part of a cost outweighs all of the lesser parts" {
+  set_time_limit(120s)
+  expect does_chain_move(249, Cost { needs_extra_key: true }, Cost { rank: 255 })
+  expect does_chain_move(
+    249,
+    Cost { is_unfamiliar: true },
+    Cost { needs_extra_key: true, rank: 255 },
+  )
+  expect not does_chain_move(249, Cost { rank: 248 }, Cost { rank: 1 })
+}
+
+test "in a menu of any size, one more letter outweighs all the rest" {
+  set_time_limit(120s)
+  worst = Cost { is_unfamiliar: true, needs_extra_key: true, rank: 255 }
+  expect does_chain_move(each(249, 300), none, worst)
+}
