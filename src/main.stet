@@ -4,7 +4,7 @@ import file_changes { Snapshot }
 import io
 import system
 import ./preference { Keyboard }
-import ./project
+import ./project { Project }
 import ./repair
 import ./report
 import ./source { Refusal, Source }
@@ -39,13 +39,58 @@ claim never uses files except [
   file_changes.Snapshot.replace_if_unchanged,
 ]
 
+claim never uses file_changes.Snapshot.replace_if_unchanged except [run]
+
+// These are the files that the command line names, in its order, as they were read.
+spec fn was_read(options: Options, given: Project) -> Bool {
+  (any io.read(path, _) returned bytes {
+    path == options.menus.path() and bytes == given.menu_list.bytes
+  })
+    and given.files.size == options.files.size
+    and every at, file in options.files {
+      any file_changes.snapshot(path, _) returned seen {
+        path == file.path() and seen.bytes == given.files[at].bytes
+      }
+    }
+}
+
+spec fn was_saved(file: cli.File, repaired: Source) -> Bool {
+  any file_changes.Snapshot.replace_if_unchanged(_, path, bytes) returned _ {
+    path == file.path() and bytes == repaired.bytes
+  }
+}
+
 fn run(options: Options) -> Outcome {
   claim if options.check { file_changes.Snapshot.replace_if_unchanged never called }
-  claim before file_changes.Snapshot.replace_if_unchanged(_, _, bytes) {
-    any repair.repair(_, _) returned checked {
-      any file in checked.after.files { file.bytes == bytes }
+
+  // One repair is made, of the files that were named.
+  claim repair.repair.calls.size <= 1
+  claim before repair.repair(given, _) { was_read(options, given) }
+
+  // A file is only replaced by its own repair, if that's different and nobody has edited it.
+  claim before file_changes.Snapshot.replace_if_unchanged(seen, path, bytes) {
+    any repair.repair(given, _) returned checked {
+      any at, file in options.files {
+        path == file.path()
+          and seen.bytes == given.files.get(at)?.bytes
+          and bytes == checked.after.files.get(at)?.bytes
+          and seen.bytes != bytes
+      }
     }
   }
+
+  // Unless the run fails or only checks, every file that has to change is saved.
+  claim if succeeds and not options.check {
+    any repair.repair(given, _) returned checked {
+      every at, file in options.files {
+        checked.after.files.get(at) is some(repaired)
+          and (repaired.bytes == given.files.get(at)?.bytes or was_saved(file, repaired))
+      }
+    }
+  }
+
+  // A file is never changed without a report to say so.
+  claim before file_changes.Snapshot.replace_if_unchanged(_, _, _) { report.describe returned _ }
 
   menu_list = Source { name: options.menus.text(), bytes: io.read(options.menus.path()) }
   var snapshots = List<Snapshot>(), sources = List<Source>()
@@ -59,8 +104,9 @@ fn run(options: Options) -> Outcome {
   before = project.load(menu_list, sources)
   repaired = repair.repair(before, Keyboard(options.keys))
   after = repaired.after
+  description = report.describe(before, repaired, is_saved: not options.check)
   if not options.check { save(options.files, snapshots, after.files) }
-  io.write_stdout(report.describe(before, repaired, is_saved: not options.check)) catch e {
+  io.write_stdout(description) catch e {
     complain("the report is incomplete: {e}")
     return :write_failed
   }

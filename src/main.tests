@@ -127,6 +127,36 @@ test "an edit that's made during a run is reported, and a second run finishes th
   })
 }
 
+test "an edit to a file that needs no change is reported too, since it may bring a clash"
+    with scenarios {
+  with_tool(() => {
+    write_file("dialogs", repaired_dialog_labels)
+    clashing_labels = "angle = &Angle\nhelp = Aid&e"
+    operation = each(1..=80)
+    (outcome, edit_made) = sim.pause_at_file_operation(
+      operation,
+      1s,
+      () => run_command(fix),
+      _ => {
+        is_in_time = read_file("main") == main_labels
+        if is_in_time { write_file("dialogs", clashing_labels) }
+        is_in_time
+      },
+    )
+
+    if operation == 80 { expect edit_made is none }  // So no operation was left out.
+    if edit_made != true { return }
+
+    // Either the run read the edit and mended its clash, or it says so and leaves it.
+    if outcome.exit_code == 0 {
+      expect run_command("--check {fix}").exit_code == 0
+    } else {
+      expect outcome.exit_code == 3 and outcome.stderr.starts_with("shortcuts: dialogs: ")
+      expect read_file("dialogs") == clashing_labels
+    }
+  })
+}
+
 // Generated labels are made of a few pieces, so that they often clash. `letter` is the shortcut
 // that a piece gives if it's marked.
 table Piece     | text: Str  | letter: Char? {

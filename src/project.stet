@@ -26,6 +26,8 @@ pub fn Project.letters(self) -> List<Char?> { @labels.map(label => label.letter(
 pub fn Project.locate(self, label: Label) -> Text { @files[label.file].locate(label.entry.line) }
 
 pub fn load(take menu_list: Source, take files: List<Source>) -> Project {
+  claim if succeeds { result.menu_list == menu_list and result.files == files }
+
   var problems = List<Text>()
   listed = menu_file.parse(menu_list, edit problems)
   entries = entries_by_key(files, edit problems)

@@ -29,6 +29,18 @@ test -L link
 ls -l labels | grep -q '^-rw-r-----'
 expect_exit 0 "$PROGRAM" --check --menus menus link
 
+# A file with no changes isn't written, so it's still the same file.
+ln labels same
+expect_exit 0 "$PROGRAM" --menus menus labels
+test labels -ef same
+rm same
+
+# A report that can't be printed isn't taken for success.
+if [ -w /dev/full ]; then
+  expect_exit 3 sh -c '"$0" --menus menus labels > /dev/full' "$PROGRAM"
+  grep -q 'the report is incomplete' err
+fi
+
 expect_exit 2 "$PROGRAM" --menus menus missing
 grep -q 'no such file or folder' err
 
