@@ -7,14 +7,31 @@ pub spec fn shown(source: [u8]) -> [u8] {
   if source.get(1) == '&' { ['&'] + shown(source[2..]) } else { shown(source[1..]) }
 }
 
+// Where its markers stand in what's shown, if that starts at the offset `start`.
+pub spec fn marks_in(source: [u8], start: Int) -> [Int] {
+  first = source.first() else return []
+  if first != '&' { return marks_in(source[1..], start + 1) }
+  if source.get(1) == '&' {
+    marks_in(source[2..], start + 1)
+  } else {
+    [start] + marks_in(source[1..], start)
+  }
+}
+
 // A label without its notation. Each mark is an offset in the wording at which a marker stood.
 pub data Unmarked { wording: List<u8>, marks: List<Size> }
 
 pub fn read(source: [u8]) -> Unmarked {
   claim result.wording == shown(source)
+  claim result.marks == marks_in(source, 0)
 
   var wording = List<u8>(), marks = List<Size>(), at: Size = 0
   while at < source.size {
+    invariant at <= source.size
+    invariant wording + shown(source[at..]) == shown(source)
+    invariant marks.map(mark => Int(mark)) + marks_in(source[at..], wording.size)
+      == marks_in(source, 0)
+
     if source[at] != '&' {
       wording.push(source[at])
       at += 1

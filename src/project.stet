@@ -20,6 +20,45 @@ pub type Project {
   pub readonly menu_names: List<Text>,
   pub readonly unlisted_count: Int,
 }
+  claim every label in @labels { is_faithful(label) }
+  // A key that's in several menus is one label, and so has one letter.
+  claim every at, label in @labels {
+    every earlier in @labels[..at] { earlier.entry.key != label.entry.key }
+  }
+
+// The label has the wording that its text shows, and the marker that its text has.
+pub spec fn is_faithful(label: Label) -> Bool {
+  marks = marker.marks_in(label.entry.text, 0)
+  label.wording.bytes == marker.shown(label.entry.text)
+    and if label.marked is some(spot) {
+      marks == [spot.at] and if letters.spots(label.wording) returns spots { spots.has(spot) }
+    } else {
+      marks.is_empty()
+    }
+}
+
+// Each menu has the labels that its listing names, and a label is pinned if any listing pins it.
+spec fn follows_listing(labels: [Label], menus: [Menu], listed: [menu_file.Menu]) -> Bool {
+  menus.size == listed.size
+    and (every at, menu in listed { has_items(labels, menus[at], menu.items) })
+    and every label in labels { is_listed(label, listed) }
+}
+
+spec fn is_listed(label: Label, listed: [menu_file.Menu]) -> Bool {
+  any menu in listed {
+    any item in menu.items {
+      item.key == label.entry.key and (item.is_pinned or not label.is_pinned)
+    }
+  }
+}
+
+spec fn has_items(labels: [Label], members: [Size], items: [menu_file.Item]) -> Bool {
+  members.size == items.size and every at, item in items {
+    labels.get(members[at]) is some(label)
+      and label.entry.key == item.key
+      and (label.is_pinned or not item.is_pinned)
+  }
+}
 
 pub fn Project.letters(self) -> List<Char?> { @labels.map(label => label.letter()) }
 
@@ -27,6 +66,11 @@ pub fn Project.locate(self, label: Label) -> Text { @files[label.file].locate(la
 
 pub fn load(take menu_list: Source, take files: List<Source>) -> Project {
   claim if succeeds { result.menu_list == menu_list and result.files == files }
+  claim if succeeds {
+    any menu_file.parse(list, _) returned listed {
+      list == menu_list and follows_listing(result.labels, result.menus, listed)
+    }
+  }
 
   var problems = List<Text>()
   listed = menu_file.parse(menu_list, edit problems)
@@ -35,9 +79,24 @@ pub fn load(take menu_list: Source, take files: List<Source>) -> Project {
   if listed.is_empty() { problems.push("{menu_list.name}: there are no menus in it") }
 
   var labels = List<Label>(), menus = List<Menu>(), positions = Map<Text, Size>()
-  for menu in listed {
+  for done, menu in listed {
+    invariant is_indexed(labels, positions)
+    invariant every label in labels { is_faithful(label) and is_listed(label, listed) }
+    invariant menus.size == done
+    invariant if problems.is_empty() {
+      every at in 0..done { has_items(labels, menus[at], listed[at].items) }
+    }
+
     var members = List<Size>()
-    for item in menu.items {
+    for items_done, item in menu.items {
+      invariant is_indexed(labels, positions)
+      invariant every label in labels { is_faithful(label) and is_listed(label, listed) }
+      invariant if problems.is_empty() {
+        every at in 0..done { has_items(labels, menus[at], listed[at].items) }
+      }
+
+      invariant if problems.is_empty() { has_items(labels, members, menu.items[..items_done]) }
+
       (file, entry) = entries.get(item.key) else {
         problems.push("{menu_list.locate(item.line)}: no label file has {item.key}")
         continue
@@ -73,11 +132,18 @@ pub fn load(take menu_list: Source, take files: List<Source>) -> Project {
   }
 }
 
+spec fn is_indexed(labels: [Label], positions: Map<Text, Size>) -> Bool {
+  (every at, label in labels { positions.get(label.entry.key) == at })
+    and every key, at in positions { at < labels.size and labels[at].entry.key == key }
+}
+
 fn refuse_any(problems: [Text]) {
   if not problems.is_empty() { fail Refusal { problems } }
 }
 
 fn entries_by_key(files: [Source], edit problems: List<Text>) -> Map<Text, (Size, Entry)> {
+  claim every key, found in result { found.1.key == key and found.0 < files.size }
+
   var entries = Map<Text, (Size, Entry)>()
   for at, file in files {
     for entry in label_file.parse(file, edit problems) {
@@ -101,6 +167,10 @@ table Mistake | message: Str {
 }
 
 fn read_label(file: Size, entry: Entry) -> Label {
+  claim if succeeds {
+    is_faithful(result) and result.entry == entry and not result.is_pinned
+  }
+
   unmarked = marker.read(entry.text)
   wording = unmarked.wording.utf8() else panic("taking out ampersands leaves valid UTF-8")
   if unmarked.marks.any(at => letters.is_entity_name(wording[at..])) { fail Mistake.entity }
