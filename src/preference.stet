@@ -24,10 +24,18 @@ pub data Candidate { spot: Spot, cost: Cost }
 
 // The best spot for each letter. The one that's marked now costs nothing.
 pub fn candidates(label: Label, keyboard: Keyboard) -> List<Candidate> {
+  // No letter is left out, however poor it is.
+  claim every spot in letters.spots(label.wording) {
+    spot.place == :symbol or any each in result { each.spot.letter == spot.letter }
+  }
+
   var best = Map<Char, Candidate>(), starts = 0, insides = 0
   if label.marked is some(spot) { best.put(spot.letter, Candidate { spot, cost: Cost {} }) }
   spots = letters.spots(label.wording)
   for at, spot in spots {
+    invariant every letter, each in best { each.spot.letter == letter }
+    invariant every done in spots[..at] { done.place == :symbol or best.has(done.letter) }
+
     var rank = 0
     match spot.place {
       :symbol => continue

@@ -1,10 +1,12 @@
 // Turns a project into one whose shortcuts work.
 import unicode
 import ./label_file { Entry }
+import ./letters
 import ./marker
 import ./preference { Keyboard }
 import ./project { Project }
 import ./puzzle { Choice, Puzzle }
+import ./rules
 import ./solver
 import ./source { Refusal, Source }
 
@@ -12,6 +14,8 @@ import ./source { Refusal, Source }
 pub data Repair { after: Project, is_doubtful: Bool }
 
 pub fn repair(before: Project, keyboard: Keyboard) -> Repair {
+  claim if succeeds { rules.has_no_clash(result.after) }
+  claim if succeeds { rules.leaves_no_letter_free(result.after) }
   claim if succeeds {
     puzzle.follows_rules(puzzle_of(before, keyboard), result.after.letters())
   }
@@ -32,7 +36,25 @@ pub fn repair(before: Project, keyboard: Keyboard) -> Repair {
   Repair { after, is_doubtful: answer.is_doubtful }
 }
 
+// The puzzle has the project's menus, letters and pins, and offers every letter that can be marked.
+spec fn is_puzzle_of(given: Project, made: Puzzle) -> Bool {
+  made.menus == given.menus
+    and made.labels.size == given.labels.size
+    and every at, label in given.labels {
+      made.labels[at].letter == label.marked?.letter
+        and made.labels[at].is_pinned == label.is_pinned
+        and if letters.spots(label.wording) returns spots {
+          every spot in spots {
+            spot.place == :symbol
+              or any choice in made.labels[at].choices { choice.letter == spot.letter }
+          }
+        }
+    }
+}
+
 fn puzzle_of(given: Project, keyboard: Keyboard) -> Puzzle {
+  claim is_puzzle_of(given, result)
+
   labels = given.labels.map(label => puzzle.Label {
     letter: label.letter(),
     is_pinned: label.is_pinned,
@@ -44,8 +66,9 @@ fn puzzle_of(given: Project, keyboard: Keyboard) -> Puzzle {
 }
 
 fn has_same_wording(before: Project, after: Project) -> Bool {
-  before.labels.map(label => (label.entry.key, label.wording))
-    == after.labels.map(label => (label.entry.key, label.wording))
+  before.menus == after.menus
+    and before.labels.map(label => (label.entry.key, label.wording, label.is_pinned))
+      == after.labels.map(label => (label.entry.key, label.wording, label.is_pinned))
 }
 
 // Neither of two pins may give way, so there's no answer.
