@@ -1,5 +1,6 @@
 // Turns a project into one whose shortcuts work.
 import unicode
+import ./changes
 import ./label_file { Entry }
 import ./letters
 import ./marker
@@ -16,11 +17,9 @@ pub data Repair { after: Project, is_doubtful: Bool }
 pub fn repair(before: Project, keyboard: Keyboard) -> Repair {
   claim if succeeds { rules.has_no_clash(result.after) }
   claim if succeeds { rules.leaves_no_letter_free(result.after) }
-  claim if succeeds {
-    puzzle.follows_rules(puzzle_of(before, keyboard), result.after.letters())
-  }
-
-  claim if succeeds { has_same_wording(before, result.after) }
+  claim if succeeds { rules.keeps_wording(before, result.after) }
+  claim if succeeds { rules.keeps_shortcuts(before, result.after) }
+  claim if succeeds { rules.keeps_files(before, result.after) }
 
   refuse_clashing_pins(before)
   given = puzzle_of(before, keyboard)
@@ -29,7 +28,7 @@ pub fn repair(before: Project, keyboard: Keyboard) -> Repair {
 
   // The new files are read back, so that what's checked is what will be saved.
   after = project.load(before.menu_list, files) catch _ { panic("the new files can be read") }
-  if not given.accepts(after.letters()) or not has_same_wording(before, after) {
+  if not given.accepts(after.letters()) or not changes.only_moves_markers(before, after) {
     panic("the new files follow the rules")
   }
 
@@ -63,12 +62,6 @@ fn puzzle_of(given: Project, keyboard: Keyboard) -> Puzzle {
   })
 
   Puzzle { labels, menus: given.menus }
-}
-
-fn has_same_wording(before: Project, after: Project) -> Bool {
-  before.menus == after.menus
-    and before.labels.map(label => (label.entry.key, label.wording, label.is_pinned))
-      == after.labels.map(label => (label.entry.key, label.wording, label.is_pinned))
 }
 
 // Neither of two pins may give way, so there's no answer.

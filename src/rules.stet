@@ -1,6 +1,7 @@
 // The rules that a repair has to follow, in terms of the labels and the files. Only claims use
 // these, so a slip in the code that repairs or checks can't change them.
 import ./letters
+import ./marker
 import ./project { Label, Project }
 
 // Another label has its marker on this letter, and is visible together with this one.
@@ -31,4 +32,58 @@ pub spec fn leaves_no_letter_free(given: Project) -> Bool {
       }
     }
   }
+}
+
+// It's pinned, or has a shortcut that works.
+pub spec fn must_stay(given: Project, at: Int) -> Bool {
+  given.labels.get(at) is some(label)
+    and (label.is_pinned or label.marked is some(spot) and not is_taken(given, at, spot.letter))
+}
+
+// The same labels are in the same menus, and show the same wording.
+pub spec fn keeps_wording(before: Project, after: Project) -> Bool {
+  after.menus == before.menus
+    and after.labels.size == before.labels.size
+    and every at, was in before.labels {
+      now = after.labels[at]
+      now.entry.key == was.entry.key
+        and now.is_pinned == was.is_pinned
+        and marker.shown(now.entry.text) == marker.shown(was.entry.text)
+    }
+}
+
+// A label that must stay is written just as it was, so its marker is on the very same character.
+pub spec fn keeps_shortcuts(before: Project, after: Project) -> Bool {
+  every at, was in before.labels {
+    if must_stay(before, at) { after.labels.get(at)?.entry.text == was.entry.text }
+  }
+}
+
+// Each file has the same lines, byte for byte, but for the markers of labels that may move.
+pub spec fn keeps_files(before: Project, after: Project) -> Bool {
+  after.files.size == before.files.size and every file, source in before.files {
+    keeps_file(before, file, source.bytes, after.files[file].bytes)
+  }
+}
+
+pub spec fn keeps_file(before: Project, file: Int, old_bytes: [u8], new_bytes: [u8]) -> Bool {
+  was = old_bytes.parts('\n')
+  now = new_bytes.parts('\n')
+  now.size == was.size and every at, line in was {
+    now[at] == line or may_move_on(before, file, at + 1) and differs_in_markers(line, now[at])
+  }
+}
+
+pub spec fn may_move_on(given: Project, file: Int, line: Int) -> Bool {
+  any at, label in given.labels {
+    label.file == file and label.entry.line == line and not must_stay(given, at)
+  }
+}
+
+// The key is the same, and so is all that's shown after it, with its spaces and any CR.
+pub spec fn differs_in_markers(was: [u8], now: [u8]) -> Bool {
+  now.cut('=').0 == was.cut('=').0
+    and was.cut('=').1 is some(old_text)
+    and now.cut('=').1 is some(new_text)
+    and marker.shown(new_text) == marker.shown(old_text)
 }
