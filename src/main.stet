@@ -7,6 +7,7 @@ import ./preference { Keyboard }
 import ./project { Project }
 import ./repair
 import ./report
+import ./rules
 import ./source { Refusal, Source }
 
 // Repairs clashing shortcut letters in the label files of one language, by moving their & markers.
@@ -60,6 +61,14 @@ spec fn was_saved(file: cli.File, repaired: Source) -> Bool {
   }
 }
 
+spec fn has_lack(given: Project) -> Bool {
+  any label in given.labels { rules.lacks_shortcut(label) }
+}
+
+spec fn needs_work(before: Project, after: Project, only_checks: Bool) -> Bool {
+  has_lack(after) or only_checks and after.files != before.files
+}
+
 fn run(options: Options) -> Outcome {
   claim if options.check { file_changes.Snapshot.replace_if_unchanged never called }
 
@@ -92,6 +101,25 @@ fn run(options: Options) -> Outcome {
   // A file is never changed without a report to say so.
   claim before file_changes.Snapshot.replace_if_unchanged(_, _, _) { report.describe returned _ }
 
+  // Unless the report was lost, it names each label that lacks a shortcut.
+  claim if succeeds and result != :write_failed {
+    any repair.repair(_, _) returned checked {
+      io.printed() is some(out) and report.names_every_lack(out, checked.after)
+    }
+  }
+
+  claim if succeeds {
+    result == :write_failed and io.write_stdout failed _
+      or any repair.repair(given, _) returned checked {
+        result
+          == if needs_work(given, checked.after, options.check) {
+            Outcome.needs_work
+          } else {
+            Outcome.all_well
+          }
+      }
+  }
+
   menu_list = Source { name: options.menus.text(), bytes: io.read(options.menus.path()) }
   var snapshots = List<Snapshot>(), sources = List<Source>()
   for file in options.files {
@@ -121,6 +149,14 @@ fn run(options: Options) -> Outcome {
 
 // Replaces each file that has to change, unless somebody has edited it since it was read.
 fn save(files: [cli.File], snapshots: [Snapshot], repaired: [Source]) {
+  claim if succeeds {
+    every at, file in files {
+      at < snapshots.size
+        and at < repaired.size
+        and (snapshots[at].bytes == repaired[at].bytes or was_saved(file, repaired[at]))
+    }
+  }
+
   var saved_count = 0
   {
     for at, file in files {
@@ -142,6 +178,14 @@ fn save(files: [cli.File], snapshots: [Snapshot], repaired: [Source]) {
 fn complain(message: Str) { Log.line("shortcuts: {system.unquoted_line(message)}") }
 
 fn main() -> u8 {
+  // A label without a shortcut gives exit code 1, unless a file or the report couldn't be written.
+  claim result == 1
+    or result == 3 and (save failed _ or io.write_stdout failed _)
+    or every repair.repair(_, _) returned checked { not has_lack(checked.after) }
+
+  // After exit code 2, no file has been changed.
+  claim if result == 2 { file_changes.Snapshot.replace_if_unchanged never called }
+
   options = cli.read<Options>("shortcuts") catch e { return cli.report(e) }
   outcome = run(options) catch e {
     match e {

@@ -4,11 +4,44 @@ import unicode
 import ./letters
 import ./project { Label, Project }
 import ./repair { Repair }
+import ./rules
 
-// A pin with no marker is the user's own choice, so it isn't a lack.
-pub fn lacks_shortcut(label: Label) -> Bool { label.letter() is none and not label.is_pinned }
+pub fn lacks_shortcut(label: Label) -> Bool {
+  claim result == rules.lacks_shortcut(label)
+
+  label.letter() is none and not label.is_pinned
+}
+
+// The line starts as in "fr:12: file.open: no shortcut".
+spec fn names_lack(line: [u8], given: Project, label: Label) -> Bool {
+  given.files.get(label.file) is some(file)
+    and line.starts_with(
+      file.name.bytes
+        + ":"
+        + signed_decimal(label.entry.line)
+        + ": "
+        + label.entry.key.bytes
+        + ": no shortcut"
+    )
+}
+
+// The report has such a line for each label that lacks a shortcut.
+pub spec fn names_every_lack(report: [u8], given: Project) -> Bool {
+  every label in given.labels {
+    if rules.lacks_shortcut(label) {
+      any line: Text { names_lack(line, given, label) and has_line(report, line) }
+    }
+  }
+}
+
+// The line is there, with each tab as a space and any other control character replaced.
+spec fn has_line(report: [u8], line: Str) -> Bool {
+  if printable(line) returns safe { report.contains(safe) }
+}
 
 pub fn describe(before: Project, repaired: Repair, is_saved: Bool) -> Text {
+  claim names_every_lack(result, repaired.after)
+
   after = repaired.after
   var lines = changes(before, after)
   changed = lines.size
@@ -25,7 +58,29 @@ pub fn describe(before: Project, repaired: Repair, is_saved: Bool) -> Text {
     lines.push("Left alone: {after.unlisted_count.with_noun("label", "labels")} in no menu.")
   }
 
-  lines.map(line => printf.replace_control_chars(line.replace("\t", " ")) + "\n").join("")
+  printed(lines)
+}
+
+fn printed(lines: [Text]) -> Text {
+  claim every line in lines { has_line(result, line) }
+
+  var text = ""
+  for at, line in lines {
+    invariant every done in lines[..at] { has_line(text, done) }
+
+    text.add(printable(line))
+  }
+
+  text
+}
+
+fn printable(line: Str) -> Text {
+  claim if not line.has('\t')
+      and not line.chars.remaining().any(char => char.is_unsafe_to_print()) {
+    result == line + "\n"
+  }
+
+  printf.replace_control_chars(line.replace("\t", " ")) + "\n"
 }
 
 fn changes(before: Project, after: Project) -> List<Text> {
@@ -49,6 +104,13 @@ fn own_letters(label: Label) -> List<Char> {
 
 // One line for each label that lacks a shortcut, which names the holder of each of its letters.
 fn explain_lacks(given: Project) -> List<Text> {
+  claim result.size == given.labels.count(label => rules.lacks_shortcut(label))
+  claim every label in given.labels {
+    if rules.lacks_shortcut(label) {
+      any line in result { names_lack(line, given, label) }
+    }
+  }
+
   var reasons = Map<(Size, Char), Text>()
   for menu, members in given.menus {
     holders =
