@@ -183,6 +183,10 @@ fn main() -> u8 {
     or result == 3 and (save failed _ or io.write_stdout failed _)
     or every repair.repair(_, _) returned checked { not has_lack(checked.after) }
 
+  // A run that fails is never taken for one that finished.
+  claim every run(_) returned outcome { result == outcome.exit_code }
+  claim result == 2 or result == 3 or run never failed
+
   // After exit code 2, no file has been changed.
   claim if result == 2 { file_changes.Snapshot.replace_if_unchanged never called }
 

@@ -15,6 +15,7 @@ import ./source { Refusal, Source }
 pub data Repair { after: Project, is_doubtful: Bool }
 
 pub fn repair(before: Project, keyboard: Keyboard) -> Repair {
+  claim fails == rules.has_clashing_pins(before)
   claim if succeeds { rules.has_no_clash(result.after) }
   claim if succeeds { rules.leaves_no_letter_free(result.after) }
   claim if succeeds { rules.keeps_wording(before, result.after) }
@@ -66,10 +67,23 @@ fn puzzle_of(given: Project, keyboard: Keyboard) -> Puzzle {
 
 // Neither of two pins may give way, so there's no answer.
 fn refuse_clashing_pins(given: Project) {
+  claim fails == rules.has_clashing_pins(given)
+
   var problems = List<Text>()
   for menu, members in given.menus {
+    invariant problems.is_empty()
+      == not any done in given.menus[..menu] { rules.pins_clash_in(given, done) }
+
     var pins = Map<Char, Text>()
-    for at in members {
+    for count, at in members {
+      invariant every letter: Char {
+        pins.has(letter) == any other in members[..count] { rules.pin_of(given, other) == letter }
+      }
+
+      invariant problems.is_empty()
+        == not (rules.pins_clash_in(given, members[..count])
+          or any done in given.menus[..menu] { rules.pins_clash_in(given, done) })
+
       label = given.labels[at]
       letter = label.letter() else continue
       if not label.is_pinned { continue }

@@ -20,6 +20,23 @@ pub spec fn has_no_clash(given: Project) -> Bool {
   }
 }
 
+// Two pinned labels that are visible together have the same letter, so no repair is possible.
+pub spec fn has_clashing_pins(given: Project) -> Bool {
+  any menu in given.menus { pins_clash_in(given, menu) }
+}
+
+pub spec fn pins_clash_in(given: Project, menu: [Size]) -> Bool {
+  any at, label in menu {
+    pin_of(given, label) is some(letter)
+      and any other in menu[..at] { pin_of(given, other) == letter }
+  }
+}
+
+pub spec fn pin_of(given: Project, at: Int) -> Char? {
+  label = given.labels.get(at) else return none
+  if label.is_pinned { label.marked?.letter } else { none }
+}
+
 // A pin with no marker is the user's own choice, so it isn't a lack.
 pub spec fn lacks_shortcut(label: Label) -> Bool { label.marked is none and not label.is_pinned }
 
