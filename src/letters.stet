@@ -8,9 +8,10 @@ pub data Spot { at: Size, letter: Char, place: Place }
 pub type Place = word_start | inside_word | symbol
 
 // The shortcut for a character, which is the same in every case, and whether an accent is part of
-// the character or follows it. Going through the capital makes ς the same as σ, and ı as i.
+// the character or follows it. Going through the capital makes ς the same as σ, and ı as i. Some
+// accents, such as those of ΐ, only join a small letter, so it starts from that.
 pub fn letter_of(character: Str) -> Char {
-  first = unicode.nfc(character).chars.first() else panic("a character isn't empty")
+  first = unicode.nfc(unicode.lower(character)).chars.first() else panic("a character isn't empty")
   unicode.lower_char(unicode.upper_char(first))
 }
 

@@ -29,6 +29,22 @@ test "case is ignored, but accents aren't" {
   expect letter_of(each("I", "ı", "İ")) == 'i'
 }
 
+expect letter_of("ΐ") == letter_of("Ϊ\u{301}") and letter_of("ǰ") == letter_of("J\u{30c}")
+
+test "every character that has a case is one shortcut, in either case and either encoding" {
+  set_time_limit(120s)
+  for number in 0..0x1f000 {
+    char = Char.of(u32(number)) else continue
+    if not unicode.is_lower(char) and not unicode.is_upper(char) { continue }
+    for text in ["{char}", unicode.nfd("{char}")] {
+      for other in [text, unicode.lower(text), unicode.upper(text)] {
+        // A capital such as SS, for ß, is two characters, and each is its own shortcut.
+        if unicode.grapheme_count(other) == 1 { expect letter_of(other) == letter_of("{char}") }
+      }
+    }
+  }
+}
+
 test "placeholders, escapes, tags and hints have no spots" {
   expect sketch("Ouvrir {each("%s", "%1$s", "%.2f", "%(name)s", "%L1", "%PRODUCTNAME")}")
     == "Ouvrir"
