@@ -48,12 +48,19 @@ test "every character that has a case is one shortcut, in either case and either
 test "placeholders, escapes, tags and hints have no spots" {
   expect sketch("Ouvrir {each("%s", "%1$s", "%.2f", "%(name)s", "%L1", "%PRODUCTNAME")}")
     == "Ouvrir"
+  expect sketch("a %-5d %+d %#x %*d %my_name b") == "AB"
   expect sketch(`a {name} b {n, plural, one {x} other {y}} c {open`) == "ABC"
   expect sketch("50 % de 10%%ab") == "50De10Ab"
   expect sketch(`Un\ndeux Pr\u00e9f \\t`) == "UnDeuxPrfT"
   expect sketch(`<b>Gras</B><br/><font color="red">x`) == "GrasX"
   expect sketch("<Aucun>") == "[<]Aucun[>]"
   expect sketch(each("Ouvrir\tCtrl+O", `Ouvrir\tCtrl+O`)) == "Ouvrir"
+}
+
+test "no common tag has a spot" {
+  for tag in "a b br em font html i p span strong sub sup u".words() {
+    expect sketch("<{tag}>x</{tag}>") == "X"
+  }
 }
 
 expect sketch("開く(O)") == "[開][く][(]O[)]"

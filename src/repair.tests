@@ -34,6 +34,7 @@ test "a word's beginning is favored, and then the earliest letter" {
 test "a word like de comes after the other words, and before the middle of one" {
   expect repaired("&Ouvrir|Options de tracé") == "&Ouvrir|Options de &tracé"
   expect repaired("&Ouvrir|&Trait|Options de tracé") == "&Ouvrir|&Trait|Options &de tracé"
+  expect repaired("&Ouvrir|Options vue tracé") == "&Ouvrir|Options &vue tracé"
   expect repaired("&Arc|Axe X local") == "&Arc|Axe &X local"
 }
 
@@ -42,6 +43,19 @@ test "an accented letter is a last resort, unless the keyboard has a key for it"
   expect repaired("Échelle", keys: "éèàç") == "&Échelle"
   expect repaired("Œil|µm") == "Œ&il|µ&m"
   expect repaired("Île|&L|&E") == "&Île|&L|&E"
+}
+
+test "a to z and the digits take one keystroke, and --keys ignores case and encoding" {
+  for char in "abcdefghijklmnopqrstuvwxyz0123456789".chars {
+    expect repaired("É{char}") == "É&{char}"
+  }
+
+  expect repaired("Échelle", keys: each("É", "e\u{301}")) == "&Échelle"
+}
+
+test "the last word of a long label still beats the middle of its first" {
+  expect repaired("&Arc|Axe {"Aaa ".repeat(300)}Zoom") == "&Arc|Axe {"Aaa ".repeat(300)}&Zoom"
+  expect repaired("&Arc|{"a".repeat(300)}z") == "&Arc|{"a".repeat(300)}&z"
 }
 
 test "a pin wins a clash, and a pin with no marker gets none" {

@@ -26,6 +26,11 @@ test "says who has each letter of a label that gets none, and names its menus" {
     ]
 }
 
+test "a crowded menu names every label that's left out" {
+  expect reported("[M]\na\nb\nc", "a = &A\nb = A\nc = a")
+    .has("[M] is crowded: no shortcut for b, c.")
+}
+
 test "a label with no letters doesn't make a menu crowded, and a pin with no marker is fine" {
   expect reported("[M]\na\nb pinned", "a = …\nb = Annuler") == [
     "fr0:1: a: no shortcut for \"…\". It has no letter to mark.",
@@ -41,4 +46,19 @@ test "says when the search was cut short" {
   given = loaded("[M]\na\nb", ["a = &A\nb = A"])
   text = describe(given, Repair { after: given, is_doubtful: true }, true)
   expect text.contains("a better one may exist.\n2 labels in 1 menu")
+}
+
+// Every two of the 14 labels share a menu, and they have 13 letters between them.
+test "a real tangle cuts the search short, and the report says so" {
+  set_time_limit(120s)
+  var menus = "", labels = ""
+  for a in 0..14 {
+    labels.add("k{a} = Abcdefghijklm\n")
+    for b in 0..a { menus.add("[M{a} {b}]\nk{a}\nk{b}\n") }
+  }
+
+  expect reported(menus, labels).last_items(2) == [
+    "The menus are too tangled to try every arrangement, so a better one may exist.",
+    "14 labels in 91 menus: 13 changed, 1 without a shortcut.",
+  ]
 }

@@ -194,6 +194,34 @@ test "every label gets a letter in a hundred tight menus that share labels" {
   expect given.accepts(answer.letters) and not answer.letters.has(none) and not answer.is_doubtful
 }
 
+// A ring of 800 knots is too long to search as a whole. In each, the third label only keeps its x
+// if the first two both move. The fourth clashes with it and with a pin, and has no hope of a
+// letter.
+test "the smaller searches win back familiar letters in a tangle that's too large" {
+  set_time_limit(120s)
+  knot = [
+    label("yz"),
+    label("xy"),
+    label("xw", 'x'),
+    label("x", 'x'),
+    label("x", 'x', true),
+    label("q"),
+  ]
+  var labels = List<Label>(), menus = List<Menu>()
+  for _ in 0..800 {
+    at = labels.size
+    labels.extend(knot)
+    labels[at + 2].choices[1].cost.is_unfamiliar = true
+    next = (at + knot.size) % (800 * knot.size)
+    menus.extend([[at, at + 1], [at + 1, at + 2], [at + 2, at + 3], [at + 3, at + 4]])
+    menus.extend([[at, at + 5], [at + 5, next]])
+  }
+
+  answer = solve(Puzzle { labels, menus })
+  expect answer.letters.map(letter => "{letter else '-'}").join("") == "zyx-xq".repeat(800)
+  expect not answer.is_doubtful
+}
+
 // Every two labels share a menu, and there's a letter too few. No single menu shows that.
 test "the search gives up on a hopeless tangle, and says so" {
   set_time_limit(120s)
