@@ -171,7 +171,15 @@ table Piece     | text: Str  | letter: Char? {
   placeholder   | `{ab}`     | none
 }
 
-data Sketch { pieces: List<Piece>, mark: u8?, is_pinned: Bool, is_in: [Bool; 3] }
+// What comes before a label's key, between that and its text, and after its text.
+table Layout | lead: Str      | equals: Str | ending: Str {
+  plain      | ""             | " = "       | "\n"
+  tight      | ""             | "="         | "\r\n"
+  loose      | "\n\t "        | "  =\t"     | " \n"
+  noted      | "# a = &b\r\n" | " = "       | "\r\n\r\n"
+}
+
+data Sketch { pieces: List<Piece>, layout: Layout, mark: u8?, is_pinned: Bool, is_in: [Bool; 3] }
 type Sketches = List<Sketch> where it.size <= 8
 
 // The piece that has the marker at first.
@@ -181,12 +189,12 @@ fn Sketch.marked(self) -> Int? {
 }
 
 fn Sketch.line(self, key: Int, marked: Int?) -> Text {
-  var line = "k{key} = "
+  var line = "{@layout.lead}k{key}{@layout.equals}"
   for at, piece in @pieces {
     line.add(if at == marked { "&{piece.text}" } else { piece.text })
   }
 
-  line + "\n"
+  line + @layout.ending
 }
 
 // Says whether a label that's visible together with this one has the letter.
