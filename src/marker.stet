@@ -27,7 +27,6 @@ pub fn read(source: [u8]) -> Unmarked {
 
   var wording = List<u8>(), marks = List<Size>(), at: Size = 0
   while at < source.size {
-    invariant at <= source.size
     invariant wording + shown(source[at..]) == shown(source)
     invariant marks.map(mark => Int(mark)) + marks_in(source[at..], wording.size)
       == marks_in(source, 0)

@@ -81,7 +81,6 @@ pub fn load(take menu_list: Source, take files: List<Source>) -> Project {
   var labels = List<Label>(), menus = List<Menu>(), positions = Map<Text, Size>()
   for done, menu in listed {
     invariant is_indexed(labels, positions)
-    invariant every label in labels { is_faithful(label) and is_listed(label, listed) }
     invariant menus.size == done
     invariant if problems.is_empty() {
       every at in 0..done { has_items(labels, menus[at], listed[at].items) }

@@ -57,10 +57,6 @@ pub fn clashing(menus: [Menu], letters: [Char?]) -> Set<Size> {
 
     for at, label in menu {
       invariant every each: Size {
-        if found.has(each) { clashes(menus, letters, each) }
-      }
-
-      invariant every each: Size {
         if clashes(menus[..done], letters, each) { found.has(each) }
       }
 

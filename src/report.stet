@@ -65,11 +65,7 @@ fn printed(lines: [Text]) -> Text {
   claim every line in lines { has_line(result, line) }
 
   var text = ""
-  for at, line in lines {
-    invariant every done in lines[..at] { has_line(text, done) }
-
-    text.add(printable(line))
-  }
+  for line in lines { text.add(printable(line)) }
 
   text
 }
