@@ -222,6 +222,20 @@ test "the smaller searches win back familiar letters in a tangle that's too larg
   expect not answer.is_doubtful
 }
 
+// With this seed, one of the last small searches frees a letter for a label that's outside it.
+test "no letter is left free in a crowded tangle" {
+  set_time_limit(120s)
+  var rng = random.new(63), labels = List<Label>()
+  for _ in 0..400 {
+    labels.push(label(rng.sample("abcde".char_list(), 2).map(letter => "{letter}").join("")))
+  }
+
+  everyone = List.filled_by(400, at => Size(at))
+  menus = everyone.map(at => Set.of(rng.sample(everyone, 2) + [at]).keys())
+  given = Puzzle { labels, menus }
+  expect given.accepts(solve(given).letters)
+}
+
 // Every two labels share a menu, and there's a letter too few. No single menu shows that.
 test "the search gives up on a hopeless tangle, and says so" {
   set_time_limit(120s)
