@@ -98,7 +98,7 @@ fn run(options: Options) -> Outcome {
     }
   }
 
-  // A file is never changed without a report to say so.
+  // The report is made first, so that a panic in it changes no file.
   claim before file_changes.Snapshot.replace_if_unchanged(_, _, _) { report.describe returned _ }
 
   // Unless the report was lost, it names each label that lacks a shortcut.
@@ -108,6 +108,7 @@ fn run(options: Options) -> Outcome {
     }
   }
 
+  // If it wasn't lost, the outcome says whether there's work left to do.
   claim if succeeds {
     result == :write_failed and io.write_stdout failed _
       or any repair.repair(given, _) returned checked {
@@ -178,6 +179,12 @@ fn save(files: [cli.File], snapshots: [Snapshot], repaired: [Source]) {
 fn complain(message: Str) { Log.line("shortcuts: {system.unquoted_line(message)}") }
 
 fn main() -> u8 {
+  // A command line that's accepted is run once, as it was given.
+  claim run.calls.size == 1 or cli.read<Options> failed _
+  claim before run(given) {
+    any cli.read<Options>(_, _, _, _, _) returned read { identical(read, given) }
+  }
+
   // A label without a shortcut gives exit code 1, unless a file or the report couldn't be written.
   claim result == 1
     or result == 3 and (save failed _ or io.write_stdout failed _)

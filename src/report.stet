@@ -71,6 +71,8 @@ fn printed(lines: [Text]) -> Text {
 }
 
 fn printable(line: Str) -> Text {
+  // The claims on the report use this function, so it has to say here that nothing is left out.
+  claim result == printf.replace_control_chars(line.replace("\t", " ")) + "\n"
   claim if not line.has('\t')
       and not line.chars.remaining().any(char => char.is_unsafe_to_print()) {
     result == line + "\n"
