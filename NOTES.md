@@ -24,6 +24,8 @@
 - É and é are one shortcut, however they're encoded, and e is another. I, i, İ and ı are all one.
 - No marker goes in a placeholder (`%s`, `%1`, `{name}`), an escape (`\n`, `\u00e9`), a common HTML
   tag, or the hint after a tab or `\t`. Nor does one go where it would spell an entity, as `&amp;`.
+- Where labels clash, as many as possible keep their familiar letter. A letter that's kept isn't
+  marked down for its accent or its place in the word.
 - The start of a lowercase word of one or two letters, such as "de", ranks below other words' starts.
 - A label that gets no shortcut loses its marker, and every menu that it's in is called crowded,
   unless it has no letters at all.

@@ -53,6 +53,9 @@ this order, to:
 3. avoid accented letters, and others that need extra keystrokes;
 4. use the beginning of a word, and the earlier the better.
 
+One label's gain under an earlier aim outweighs any number of gains under later ones. So a shared
+label keeps its only letter even if a thousand others have to move for it.
+
 Each menu is solved by matching, and labels that are shared between menus by a search. The search is
 limited, so in a large tangle of menus it may miss the best arrangement. If a label then has no
 shortcut, the report says that a better one may exist.
@@ -62,18 +65,37 @@ it, or take the marker off one of those, and run the command again.
 
 ## What's proved, and what's tested
 
-**Proved:** moving a marker leaves a label's other characters as they were, including its
-ampersands. `--check` saves nothing. Whatever is saved is a file that passed the check below.
+The proofs start from the keys, texts and menus as they're parsed, and end at the calls that save a
+file and print the report. src/rules.stet states the rules.
+
+**Proved:**
+- Each menu has the labels that are listed under it, a key in several menus is one label, and a pin
+  in any of them counts. A label's wording and marker are the ones that its text has.
+- Moving a marker leaves a label's other characters as they were, including its ampersands.
+- The repair of files that loaded is refused if two pins clash, and for no other reason.
+- A file is only replaced by its own new version, which passed the check below, and only once the
+  report is ready. A run that exits with 0 or 1 has saved every file that had to change, unless it
+  only checks. `--check` saves nothing, and nor does a run that exits with 2.
+- Each label that's left without a shortcut, and isn't pinned, has a "no shortcut" line in the
+  report, and makes the exit code 1. The exception is exit code 3, when a save or the report failed.
 
 **Checked on every run,** on the new files before they're saved, by a check that's proved to let no
-breach through: no two labels in a menu have the same letter, even if one is in other menus too;
-pinned and working letters are unchanged; no label goes without a letter while one of its own is
-free; and the wording is the same.
+breach through. If it fails, that's a bug, and the program stops with code 101 and saves nothing.
+- No two labels in a menu have the same letter, even if one is in other menus too.
+- A pinned label, or one whose shortcut works, is written exactly as it was.
+- No label goes without a shortcut while a letter or a digit that it could mark is free, unless it's
+  pinned.
+- Every line of every file is the same, byte for byte, except for the markers of labels that may
+  move. That covers wording, comments, spacing, line endings and labels that are in no menu.
 
 **Only tested:**
-- Reading the files, which that check relies on. That includes telling letters from placeholders,
-  and which letters are the same in another case.
-- That the rest of each file is kept, and that it's saved under the right name.
-- That the search finds an answer, and in small cases the best one. The report.
+- What all of the above relies on: parsing the files' lines and finding each key's text, telling
+  which characters can be marked, and which letters are the same in another case. That last is tried
+  on every character that has a case.
+- That the search finds an answer that passes the check, and that nothing else crashes.
+- That the four aims are kept in order, and in small cases met as well as they can be. In one menu
+  with over 250 labels and as many different letters, the last three aims may be mixed.
+- That a second run changes nothing.
+- The rest of the report: the changes, who has each letter, the crowded menus and the counts.
 - Saving during a crash, an edit or a second run. Each file is replaced whole, but a crash can come
   between two files, and another run then finishes the work.
