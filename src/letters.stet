@@ -1,5 +1,6 @@
 // Finds the characters of a label's wording that can carry a marker.
 import unicode
+import ./codes
 
 // A character that's always on the screen. `at` is its offset, and `letter` is its shortcut.
 pub data Spot { at: Size, letter: Char, place: Place }
@@ -21,7 +22,7 @@ pub fn spots(wording: Str) -> List<Spot> {
     rest = wording[at..]
     if rest.starts_with("\t") or rest.starts_with(`\t`) { break }  // A hint such as Ctrl+O follows.
 
-    if code_size(rest) is some(size) {
+    if codes.size_at_start(rest) is some(size) {
       is_in_word = rest.starts_with(`\u`)  // That's nearly always an accented letter.
       at += size
       continue
@@ -50,50 +51,6 @@ pub fn spots(wording: Str) -> List<Spot> {
   }
 
   found
-}
-
-const format_part = ascii_set_where(
-  c => c.is_letter() or c.is_digit() or c is '_' | '$' | '.' | '-' | '+' | '#' | '*' | '(' | ')'
-)
-
-const tag_part = ascii_set_where(c => c.is_letter())
-
-const tags: List<Text> = [
-  "a", "b", "br", "em", "font", "html", "i", "p", "span", "strong", "sub", "sup", "u",
-]
-
-// The size of the placeholder, escape or tag that the text starts with, if any. A marker in one of
-// those would break it, and so change the wording.
-fn code_size(text: Str) -> Size? {
-  match text[0] {
-    '%' => if text.starts_with("%%") { 2 } else { text.skip(1, format_part) }
-    '{' => braces_size(text)
-    '\\' => if text.starts_with(`\u`) {
-      text.first_bytes(6).size
-    } else {
-      1 + unicode.first_graphemes(text[1..], 1).size
-    }
-    '<' if is_tag(text) => min(text.find_or_end('>') + 1, text.size)
-    else => none
-  }
-}
-
-fn braces_size(text: Str) -> Size {
-  var depth = 0
-  for at, byte in text.bytes {
-    if byte == '{' { depth += 1 }
-    if byte == '}' { depth -= 1 }
-    if depth == 0 { return at + 1 }
-  }
-
-  text.size
-}
-
-// Only known tags count, since <Aucun> is an ordinary label.
-fn is_tag(text: Str) -> Bool {
-  rest = text[1..].trim_prefix("/")
-  end = rest.skip(0, tag_part)
-  tags.has(rest[..end].lower_ascii()) and rest.get(end) is '>' | '/' | ' '
 }
 
 const entity_part = ascii_set_where(c => c.is_letter() or c.is_digit() or c == '#')
