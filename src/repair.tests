@@ -78,6 +78,19 @@ test "ampersands, placeholders and hints are left alone" {
   expect repaired(`&R!|&R&&D\tCtrl+X|%s {nom} ok`) == `&R!|R&&&D\tCtrl+X|%s {nom} &ok`
 }
 
+test "a new marker doesn't break a tag, an escape or a placeholder" {
+  expected = each(
+    "<small>&Aide</small>",
+    `<img src="a.png"> &Aide`,
+    `\U0001F4C1 &Ouvrir`,
+    `%1\%2 &Ouvrir`,
+    "%1!s! &Ouvrir",
+    "$1 &Ouvrir",
+  )
+
+  expect repaired(expected.replace("&", "")) == expected
+}
+
 // These are the pieces that mean something in a label, and characters that join their neighbors.
 const awkward = "& && % s \\ t u \{ } < b > ; # \t \r = é \u{301} \u{200d} \u{600} 開 ß İ 1".split(
   ' '
