@@ -22,8 +22,11 @@
 - An existing marker on an accented letter or a symbol, as in `&?`, works unless it clashes. A new
   marker only goes on a letter or a digit, and never on a Chinese, Japanese or Korean character.
 - É and é are one shortcut, however they're encoded, and e is another. I, i, İ and ı are all one.
-- No marker goes in a placeholder (`%s`, `%1`, `{name}`), an escape (`\n`, `\u00e9`), a common HTML
-  tag, or the hint after a tab or `\t`. Nor does one go where it would spell an entity, as `&amp;`.
+- No marker goes in a placeholder (`%s`, `%1`, `%1!s!`, `$name`, `{name}`), an escape (`\n`, `\xe9`,
+  `\u00e9`), an HTML tag or comment, or the hint after a tab or `\t`. Nor does one go where it would
+  spell an entity, as `&amp;`.
+- `<Aucun>` is wording. It's a tag if its name is a common one, such as `b` or `br`, or if it has a
+  slash at either end, an attribute or an end tag.
 - Where labels clash, as many as possible keep their familiar letter. A letter that's kept isn't
   marked down for its accent or its place in the word.
 - The start of a lowercase word of one or two letters, such as "de", ranks below other words' starts.

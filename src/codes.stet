@@ -2,29 +2,34 @@
 // of those would break it, and so change the wording.
 import unicode
 
-const format_part = ascii_set_where(
-  c => c.is_letter() or c.is_digit() or c is '_' | '$' | '.' | '-' | '+' | '#' | '*' | '(' | ')'
-)
-
-const tag_part = ascii_set_where(c => c.is_letter())
-
-const tags: List<Text> = [
-  "a", "b", "br", "em", "font", "html", "i", "p", "span", "strong", "sub", "sup", "u",
-]
+pub const openers = ascii_set(`%${\<`)
 
 // The size of the placeholder, escape or tag that the text starts with, if any.
 pub fn size_at_start(text: Str) -> Size? {
   match text[0] {
-    '%' => if text.starts_with("%%") { 2 } else { text.skip(1, format_part) }
+    '%' if text.starts_with("%%") => 2
+    '%' => placeholder_size(text)
+    '$' if placeholder_size(text) > 1 => placeholder_size(text)
     '{' => braces_size(text)
-    '\\' => if text.starts_with(`\u`) {
-      text.first_bytes(6).size
-    } else {
-      1 + unicode.first_graphemes(text[1..], 1).size
-    }
-    '<' if is_tag(text) => min(text.find_or_end('>') + 1, text.size)
+    '\\' => escape_size(text)
+    '<' if text.starts_with("<!--") => text.find_bytes("-->").map(at => at + 3)
+    '<' if is_tag(text) => tag_size(text)
     else => none
   }
+}
+
+fn is_name_part(char: Char) -> Bool {
+  char.is_digit() or char == '_' or unicode.script(char) is :latin | :inherited
+}
+
+fn is_format_part(char: Char) -> Bool {
+  is_name_part(char) or char is '$' | '.' | '-' | '+' | '#' | '*' | '(' | ')' | '\'' | '!' | ':'
+}
+
+fn placeholder_size(text: Str) -> Size {
+  has_name = text.starts_with("%<") and not is_tag(text[1..])
+  start = if has_name and text.find('>') is some(end) { end + 1 } else { 1 }
+  start + unicode.split_prefix_where(text[start..], is_format_part).0.size
 }
 
 fn braces_size(text: Str) -> Size {
@@ -38,9 +43,73 @@ fn braces_size(text: Str) -> Size {
   text.size
 }
 
-// Only known tags count, since <Aucun> is an ordinary label.
+const hex_digit = ascii_set("0123456789abcdefABCDEF")
+const octal_digit = ascii_set("01234567")
+
+// The text starts with an escape that gives a character by its number, such as \u00e9.
+pub fn is_numbered_escape(text: Str) -> Bool {
+  text.starts_with(`\`) and text.get(1) is 'u' | 'U' | 'x' | '0'..='7'
+}
+
+fn escape_size(text: Str) -> Size {
+  kind = text.get(1) else return 1
+
+  // The backslash of C:\%s is a character of its own, and mustn't hide what follows it.
+  if kind == '\t' or kind != '\\' and openers.has(kind) { return 1 }
+  match kind {
+    'u' if text.get(2) == '{' => 2 + braces_size(text[2..])
+    'u' => text.first_bytes(6).skip(2, hex_digit)
+    'U' => text.first_bytes(10).skip(2, hex_digit)
+    'x' => text.skip(2, hex_digit)
+    '0'..='7' => text.first_bytes(4).skip(1, octal_digit)
+    else => 1 + first_character(text[1..]).size
+  }
+}
+
+// The first character with its accents. A few signs join whatever follows them, and those are cut
+// off from a code.
+pub fn first_character(text: Str) -> Str {
+  character = unicode.first_graphemes(text, 1)
+  if character.find_in(openers) is some(at) and at > 0 { character[..at] } else { character }
+}
+
+const tag_part = ascii_set_where(c => c.is_letter() or c.is_digit() or c is '-' | ':')
+
+// These are taken for tags even if nothing closes them.
+const common_tags: List<Text> = [
+  "a", "b", "big", "body", "br", "div", "em", "font", "hr", "html", "i", "li", "nobr", "p", "qt",
+  "span", "strong", "sub", "sup", "td", "th", "tr", "tt", "u", "wbr",
+]
+
+// <Aucun> and <Source> are ordinary labels, so any other tag needs a slash, an attribute or an end
+// tag.
 fn is_tag(text: Str) -> Bool {
-  rest = text[1..].trim_prefix("/")
-  end = rest.skip(0, tag_part)
-  tags.has(rest[..end].lower_ascii()) and rest.get(end) is '>' | '/' | ' '
+  start = if text.starts_with("</") { 2 } else { 1 }
+  end = text.skip(start, tag_part)
+  name = text[start..end].lower_ascii()
+  if name.get(0) is not 'a'..='z' or text.get(end) is not '>' | '/' | ' ' { return false }
+  attributes = text[end..].cut('>').0
+  common_tags.has(name)
+    or text.starts_with("</")
+    or attributes.ends_with("/")
+    or attributes.words().any(word => word.has('=') and not word.starts_with("="))
+    or text.lower_ascii().contains("</{name}>")
+}
+
+const before_quote = ascii_set(` \`)
+
+// A > in an attribute's quotes doesn't end the tag.
+fn tag_size(text: Str) -> Size {
+  var quote: u8? = none
+  for at, byte in text.bytes {
+    if quote is some(open) {
+      if byte == open { quote = none }
+    } else if byte == '>' {
+      return at + 1
+    } else if byte is '"' | '\'' and text.bytes[..at].trim_chars(before_quote).ends_with("=") {
+      quote = byte
+    }
+  }
+
+  text.size
 }

@@ -23,12 +23,12 @@ pub fn spots(wording: Str) -> List<Spot> {
     if rest.starts_with("\t") or rest.starts_with(`\t`) { break }  // A hint such as Ctrl+O follows.
 
     if codes.size_at_start(rest) is some(size) {
-      is_in_word = rest.starts_with(`\u`)  // That's nearly always an accented letter.
+      is_in_word = codes.is_numbered_escape(rest)  // That's nearly always an accented letter.
       at += size
       continue
     }
 
-    character = unicode.first_graphemes(rest, 1)
+    character = codes.first_character(rest)
     letter = letter_of(character)
     is_word_part = unicode.is_letter(letter) or unicode.is_digit(letter)
     is_visible = is_word_part or unicode.is_punctuation_or_symbol(letter)
