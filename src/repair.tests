@@ -91,6 +91,12 @@ test "a new marker doesn't break a tag, an escape or a placeholder" {
   expect repaired(expected.replace("&", "")) == expected
 }
 
+test "the wording after a placeholder or a lone bracket keeps its marker, or can get one" {
+  working = each("%PRODUCTNAME-&Hilfe", "%s(&O)", "100%(&Z)", `{ &Accolade`, "x<a ou &b")
+  expect repaired(working) == working
+  expect repaired("%s-Datei") == "%s-&Datei"
+}
+
 // These are the pieces that mean something in a label, and characters that join their neighbors.
 const awkward = "& && % s \\ t u \{ } < b > ; # \t \r = é \u{301} \u{200d} \u{600} 開 ß İ 1".split(
   ' '
