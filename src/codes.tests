@@ -48,3 +48,24 @@ fn Sketch.text(self) -> Text {
 test "nor does a run of codes" (sketches: List<Sketch>) {
   expect offered(sketches.map(sketch => sketch.text()).join("")) == ""
 }
+
+test "the word after a code keeps all its letters" {
+  for code in notations.flat_map(codes => codes) {
+    for gap in " -.:!'()/,…".chars {
+      expect ["{code}{gap}Datei", "{code}{gap}DATEI"].filter(wording => offered(wording) != "datei")
+        == []
+    }
+
+    expect offered("{code} de") == "de" and offered("{code}(O)") == "o"
+  }
+}
+
+test "so does one in lowercase, after a hyphen" {
+  expect offered("{each("%s", "%1", "%2$s", "%.2f", "%1!s!", "$nom", "$(ARG1)")}-bestand")
+    == "bestand"
+}
+
+test "a sign that opens no code hides nothing after it" {
+  sign = each("%", "$", `{`, `\`, "<", "%(", "%<", "$(", "<!--")
+  expect offered("{sign}{each(" ", "-", ")")}Vue x=1") == "vuex1"
+}
