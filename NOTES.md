@@ -25,6 +25,7 @@
 - No marker goes in a placeholder (`%s`, `%1`, `%1!s!`, `$name`, `{name}`), an escape (`\n`, `\xe9`,
   `\u00e9`), an HTML tag or comment, or the hint after a tab or `\t`. Nor does one go where it would
   spell an entity, as `&amp;`.
+- A placeholder runs to the end of its word, so `%dmm` has no letter to mark and `%s-Datei` has five.
 - `<Aucun>` is wording. It's a tag if its name is a common one, such as `b` or `br`, or if it has a
   slash at either end, an attribute or an end tag.
 - Where labels clash, as many as possible keep their familiar letter. A letter that's kept isn't

@@ -9,7 +9,7 @@ pub fn size_at_start(text: Str) -> Size? {
   match text[0] {
     '%' if text.starts_with("%%") => 2
     '%' => placeholder_size(text)
-    '$' if placeholder_size(text) > 1 => placeholder_size(text)
+    '$' => variable_size(text)
     '{' => braces_size(text)
     '\\' => escape_size(text)
     '<' if text.starts_with("<!--") => text.find_bytes("-->").map(at => at + 3)
@@ -22,16 +22,60 @@ fn is_name_part(char: Char) -> Bool {
   char.is_digit() or char == '_' or unicode.script(char) is :latin | :inherited
 }
 
-fn is_format_part(char: Char) -> Bool {
-  is_name_part(char) or char is '$' | '.' | '-' | '+' | '#' | '*' | '(' | ')' | '\'' | '!' | ':'
+fn name_at_start(text: Str) -> Str { unicode.split_prefix_where(text, is_name_part).0 }
+
+const name_end = ascii_set(" \t%$\{\\<>()")
+
+// The size of a name with a sign on each side of it, as in (nom) or %file.name%.
+fn enclosed_size(text: Str, open: u8, close: u8) -> Size? {
+  if text.get(0) != open { return none }
+  end = 1 + try text[1..].find_in(name_end)
+  if end > 1 and text[end] == close { end + 1 } else { none }
 }
 
+// One letter in parentheses is how Japanese and Chinese labels show their shortcut, as in 100%(Z).
+const shown_shortcut_size = 3
+
+// Covers $nom, $1 and $(ARG1).
+fn variable_size(text: Str) -> Size? {
+  if enclosed_size(text[1..], '(', ')') is some(size) and size > shown_shortcut_size {
+    return 1 + size
+  }
+
+  name = name_at_start(text[1..])
+  if name.is_empty() { none } else { 1 + name.size }
+}
+
+const format_option = ascii_set("0123456789$.-+#*'!:")
+
+// After its %, a placeholder may have an argument's name in brackets, some options and one word.
+// Nothing tells %dmm from %nom, so the whole word belongs to it.
 fn placeholder_size(text: Str) -> Size {
-  has_name = text.starts_with("%<") and not is_tag(text[1..])
-  start = if has_name and text.find('>') is some(end) { end + 1 } else { 1 }
-  start + unicode.split_prefix_where(text[start..], is_format_part).0.size
+  if enclosed_size(text, '%', '%') is some(size) and name_at_start(text[size..]).is_empty() {
+    return size - 1  // The second % may still start another.
+  }
+
+  rest = text[1..]
+  if rest.starts_with("<") and is_tag(rest) { return 1 }
+  argument_size = enclosed_size(rest, '(', ')') else enclosed_size(rest, '<', '>') else 0
+  end = rest.skip(argument_size, format_option)
+  word = name_at_start(rest[end..])
+  if word.is_empty() and argument_size == shown_shortcut_size { return 1 }
+  if word.is_empty() and rest[..end].ends_with("$") { return end }  // as in %1$(ARG2)
+  1 + end + if is_wording(rest[argument_size..end], word) { 0 } else { word.size }
 }
 
+// Tells the words of %1-bestand and 100%-Ansicht from the ends of %-s and %1.Lf.
+fn is_wording(options: Str, word: Str) -> Bool {
+  if options.strip_suffix("-")?.to_u64() is some(number) and number > 0 { return true }
+  options.bytes.last() is '-' | '.' | ':' | '!' | '\''
+    and word.char_list() is [first, second, third, ..]
+    and unicode.is_upper(first)
+    and unicode.is_letter(second)
+    and unicode.is_letter(third)
+}
+
+// A brace that's never closed only covers the name after it.
 fn braces_size(text: Str) -> Size {
   var depth = 0
   for at, byte in text.bytes {
@@ -40,7 +84,7 @@ fn braces_size(text: Str) -> Size {
     if depth == 0 { return at + 1 }
   }
 
-  text.size
+  1 + name_at_start(text[1..]).size
 }
 
 const hex_digit = ascii_set("0123456789abcdefABCDEF")
@@ -99,7 +143,7 @@ fn is_tag(text: Str) -> Bool {
 const before_quote = ascii_set(` \`)
 
 // A > in an attribute's quotes doesn't end the tag.
-fn tag_size(text: Str) -> Size {
+fn tag_size(text: Str) -> Size? {
   var quote: u8? = none
   for at, byte in text.bytes {
     if quote is some(open) {
@@ -111,5 +155,5 @@ fn tag_size(text: Str) -> Size {
     }
   }
 
-  text.size
+  text.find('>').map(at => at + 1)  // If there is one, a quote was left open.
 }

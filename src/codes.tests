@@ -8,10 +8,13 @@ fn spellings(parts: [Str]) -> List<Text> {
   first.split('|').list().flat_map(start => rests.map(rest => start + rest))
 }
 
+const variables =
+  spellings(["%|$", "1|12|L1|nom|Nom|my_name|PRODUCTNAME|numéro|nume\u{301}ro|(ARG1)|\{nom}"])
+
 const notations: List<List<Text>> = [
   spellings(["%", "|2$|(nom)|(prénom)|<nom>|0:", "|-|+|#|'|0-", "|12|*", "|.|.3|.*", "s|X|lld|Lf"]),
   spellings(["%1!", "s|02X|-5.2f|I64d", "!"]),
-  spellings(["%|$", "1|12|L1|nom|Nom|my_name|PRODUCTNAME|numéro|nume\u{301}ro|(ARG1)|\{nom}"]),
+  variables,
   spellings([`{`, `0|nom|n, plural, one {x} other {y}`, `}`]),
   spellings([`\`, `n|\|0|351|xe9|x00E9|u00e9|U0001F4C1|u{e9}|u{1F4C1}|N{BULLET}`]),
   ["b", "small", "DIV", "h1", "source", "x-key"].map(name => "<{name}></{name}>"),
@@ -49,6 +52,11 @@ test "nor does a run of codes" (sketches: List<Sketch>) {
   expect offered(sketches.map(sketch => sketch.text()).join("")) == ""
 }
 
+test "nor do any two variables side by side" {
+  pairs = variables.flat_map(first => variables.map(second => first + second))
+  expect pairs.filter(wording => offered(wording) != "") == []
+}
+
 test "the word after a code keeps all its letters" {
   for code in notations.flat_map(codes => codes) {
     for gap in " -.:!'()/,…".chars {
@@ -68,4 +76,13 @@ test "so does one in lowercase, after a hyphen" {
 test "a sign that opens no code hides nothing after it" {
   sign = each("%", "$", `{`, `\`, "<", "%(", "%<", "$(", "<!--")
   expect offered("{sign}{each(" ", "-", ")")}Vue x=1") == "vuex1"
+}
+
+test "a name between two percent signs is one placeholder" {
+  expect offered("{each("%file.name%", "%file-name%")} de") == "de"
+  expect offered("%s-Datei%s") == "datei"
+}
+
+test "words in angle brackets are wording, and so are those between tags" {
+  expect offered(each("<Source>", "<Sour/ce>", "<Sour = ce>", "%<b>Source</b>")) == "source"
 }
