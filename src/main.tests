@@ -70,6 +70,20 @@ test "bad input exits with 2, and changes no file" with scenarios {
   })
 }
 
+test "a line that ends in a CR alone is refused, and not joined to the next" with scenarios {
+  with_tool(() => {
+    (name, text) = each(
+      ("dialogs", "angle = &Angle\nhelp = &A\rspare = Copier\n"),
+      ("menus", "[Cotes]\n# relu\rangle pinned\nhelp\n"),
+    )
+
+    write_file(name, text)
+    stderr = "shortcuts: {name}:2: a line ends in CR alone (use LF or CR LF)\n"
+    expect run_command(fix) == CommandResult { exit_code: 2, stderr }
+    expect read_file(name) == text
+  })
+}
+
 test "of two runs at once, one may be told to run again, and the files end up repaired"
     with scenarios {
   with_tool(() => {
