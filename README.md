@@ -28,7 +28,8 @@ list them, as in `--keys éèàç`.
 
 ## The files
 
-All are UTF-8. Blank lines and lines that start with `#` are skipped.
+All are UTF-8, with lines that end in LF or CR LF. Blank lines and lines that start with `#` are
+skipped.
 
 A **label file** has a `key = text` on each line. `&` comes before the shortcut, and `&&` is an
 ampersand. Labels that are in no menu are left alone.

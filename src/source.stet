@@ -10,7 +10,8 @@ pub data Refusal { problems: List<Text> }
 
 pub fn Source.locate(self, line_number: Int) -> Text { "{@name}:{line_number}" }
 
-// The lines that aren't blank or comments. A file that isn't UTF-8 is a problem, and has none.
+// The lines that aren't blank or comments. A file is a problem, and has none, if it isn't UTF-8 or
+// if only a CR separates two of its lines.
 pub fn Source.lines(self, edit problems: List<Text>) -> List<Line> {
   var lines = List<Line>(), number = 0
   var start: Size = if @bytes.starts_with("\u{feff}") { 3 } else { 0 }
@@ -18,6 +19,11 @@ pub fn Source.lines(self, edit problems: List<Text>) -> List<Line> {
     number += 1
     text = bytes.utf8() else {
       problems.push("{@locate(number)}: the file isn't in UTF-8")
+      return []
+    }
+
+    if text.trim().has('\r') {
+      problems.push("{@locate(number)}: a line ends in CR alone (use LF or CR LF)")
       return []
     }
 
