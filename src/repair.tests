@@ -97,6 +97,10 @@ test "the wording after a placeholder or a lone bracket keeps its marker, or can
   expect repaired("%s-Datei") == "%s-&Datei"
 }
 
+test "a label in half-width katakana isn't given a shortcut that no key types" {
+  expect repaired("ﾌｧｲﾙ(&F)|&F!") == "ﾌｧｲﾙ(F)|&F!"
+}
+
 // These are the pieces that mean something in a label, and characters that join their neighbors.
 const awkward = "& && % s \\ t u \{ } < b > ; # \t \r = é \u{301} \u{200d} \u{600} 開 ß İ 1".split(
   ' '
