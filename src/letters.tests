@@ -65,6 +65,24 @@ test "no common tag has a spot" {
 
 expect sketch("開く(O)") == "[開][く][(]O[)]"
 
+// The blocks of Hangul, kana, Bopomofo and ideographs, with their half-width forms.
+fn is_east_asian(number: Int) -> Bool {
+  number is 0x1100..=0x11ff | 0x2e80..=0x9fff | 0xa960..=0xa97f | 0xac00..=0xd7ff | 0xf900..=0xfaff
+    | 0xff61..=0xffdc | 0x1aff0..=0x1b16f | 0x20000..=0x3ffff
+}
+
+test "no Chinese, Japanese, Korean or invisible character can be given a marker" {
+  set_time_limit(120s)
+  var offered = ""
+  for number in 0..0x110000 {
+    char = Char.of(u32(number)) else continue
+    if not is_east_asian(number) and not unicode.is_default_ignorable(char) { continue }
+    if spots("{char}").any(spot => spot.place != :symbol) { offered.push_char(char) }
+  }
+
+  expect offered == ""
+}
+
 test "spots are in order, and at the start of a character" (wording: Text) {
   offsets = spots(wording).map(spot => spot.at)
   expect offsets.is_sorted() and Set.of(offsets).size == offsets.size
