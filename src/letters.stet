@@ -33,8 +33,7 @@ pub fn spots(wording: Str) -> List<Spot> {
     is_word_part = unicode.is_letter(letter) or unicode.is_digit(letter)
     is_visible = is_word_part or unicode.is_punctuation_or_symbol(letter)
     if is_visible and letter != '&' and not is_entity_name(rest) {
-      // Chinese, Japanese and Korean characters are the wide ones, and no key types them.
-      is_typed = is_word_part and unicode.char_width(letter) == 1
+      is_typed = is_word_part and not needs_input_method(letter)
       place: Place = if not is_typed {
         :symbol
       } else if is_in_word {
@@ -51,6 +50,12 @@ pub fn spots(wording: Str) -> List<Spot> {
   }
 
   found
+}
+
+// No key types a Chinese, Japanese or Korean character. They're the letters that aren't one column
+// wide, and their half-width forms.
+fn needs_input_method(letter: Char) -> Bool {
+  unicode.char_width(letter) != 1 or letter is '\u{ff61}'..='\u{ffdc}'
 }
 
 const entity_part = ascii_set_where(c => c.is_letter() or c.is_digit() or c == '#')
