@@ -250,3 +250,24 @@ test "the search gives up on a hopeless tangle, and says so" {
   expect given.accepts(answer.letters) and answer.is_doubtful
   expect answer.letters.count(letter => letter is none) == 1
 }
+
+// Each of 60 menus has five labels of its own, and three from a pool that they all draw on.
+fn with_common_labels(seed: Int) -> Puzzle {
+  var rng = random.new(seed), labels = List<Label>(), menus = List<Menu>()
+  pool = List.filled_by(30, at => Size(at))
+  for _ in 0..pool.size + 60 * 5 {
+    labels.push(label(rng.sample("abcdefghij".char_list(), 3).map(letter => "{letter}").join("")))
+  }
+
+  for first in pool.size..labels.size by 5 {
+    menus.push(rng.sample(pool, 3) + List.filled_by(5, at => Size(first + at)))
+  }
+
+  Puzzle { labels, menus }
+}
+
+// With this seed, each neighbor that would have label 14's f has another letter free.
+test "a common label gets a letter that its neighbors can do without" {
+  set_time_limit(120s)
+  expect solve(with_common_labels(11)).letters[14] is not none
+}
