@@ -263,6 +263,11 @@ fn with_common_labels(seed: Int) -> Puzzle {
     menus.push(rng.sample(pool, 3) + List.filled_by(5, at => Size(first + at)))
   }
 
+  // As in a project, every label is in some menu.
+  for at in pool {
+    if not menus.any(menu => menu.has(at)) { menus.push([at]) }
+  }
+
   Puzzle { labels, menus }
 }
 
@@ -270,4 +275,30 @@ fn with_common_labels(seed: Int) -> Puzzle {
 test "a common label gets a letter that its neighbors can do without" {
   set_time_limit(120s)
   expect solve(with_common_labels(11)).letters[14] is not none
+}
+
+// The label can have the letter, once each neighbor that has it has moved to one that's free.
+fn can_step_aside(given: Puzzle, take letters: List<Char?>, at: Size, wanted: Char) -> Bool {
+  letters[at] = wanted
+  for other, each in given.labels {
+    if letters[other] != wanted or not are_together(given, at, other) { continue }
+    around =
+      given.menus.filter(menu => menu.has(other)).flat_map(menu => menu.map(one => letters[one]))
+    free = each.choices.first_where(choice => not around.has(choice.letter)) else return false
+    letters[other] = free.letter
+  }
+
+  true
+}
+
+test "no label in a large tangle lacks a letter whose holders could step aside" (seed: u32) {
+  set_time_limit(120s)
+  given = with_common_labels(seed)
+  letters = solve(given).letters
+  expect given.accepts(letters)
+  for at, each in given.labels {
+    if letters[at] is none {
+      expect not each.choices.any(choice => can_step_aside(given, letters, at, choice.letter))
+    }
+  }
 }
