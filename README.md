@@ -57,9 +57,9 @@ this order, to:
 One label's gain under an earlier aim outweighs any number of gains under later ones. So a shared
 label keeps its only letter even if a thousand others have to move for it.
 
-Each menu is solved by matching, and labels that are shared between menus by a search. The search is
-limited, so in a large tangle of menus it may miss the best arrangement. If a label then has no
-shortcut, the report says that a better one may exist.
+Each menu is solved by matching, and labels that are shared between menus by a search, and then by
+short chains of moves. Both are limited, so in a large tangle of menus they may miss the best
+arrangement. If a label then has no shortcut, the report says that a better one may exist.
 
 For a label that gets no shortcut, the report names the label that has each of its letters. Reword
 it, or take the marker off one of those, and run the command again.

@@ -9,7 +9,8 @@ pub type Board {
   pub readonly picks: List<Choice?>,
   pub readonly open_labels: List<List<Size>>,  // for each menu
   pub readonly menus_of: List<List<Size>>,     // for each label
-  used: List<Set<Char>>,                       // for each menu
+  is_open: List<Bool>,                         // for each label
+  holders: List<Map<Char, Size>>,              // for each menu
 }
 
 pub fn Board.new(given: Puzzle) -> Board {
@@ -23,7 +24,8 @@ pub fn Board.new(given: Puzzle) -> Board {
     picks: List.filled(given.labels.size, none),
     open_labels: List.filled(given.menus.size, List<Size>()),
     menus_of,
-    used: List.filled(given.menus.size, Set<Char>()),
+    is_open: List.filled(given.labels.size, false),
+    holders: List.filled(given.menus.size, Map<Char, Size>()),
   }
 
   clashed = puzzle.clashing(given.menus, given.letters())
@@ -38,6 +40,7 @@ pub fn Board.new(given: Puzzle) -> Board {
 
   for label in unplaced {
     if board.free_choices(label).is_empty() { continue }
+    board.is_open[label] = true
     for menu in board.menus_of[label] { board.open_labels[menu].push(label) }
   }
 
@@ -46,7 +49,7 @@ pub fn Board.new(given: Puzzle) -> Board {
 
 fn Board.free_choices(self, label: Size) -> List<Choice> {
   @puzzle.labels[label].choices.filter(
-    choice => not @menus_of[label].any(menu => @used[menu].has(choice.letter))
+    choice => not @menus_of[label].any(menu => @holders[menu].has(choice.letter))
   )
 }
 
@@ -56,14 +59,14 @@ fn Board.place(edit self, labels: [Size], picks: [Choice?]) {
   for at, label in labels {
     @picks[label] = picks[at]
     pick = picks[at] else continue
-    for menu in @menus_of[label] { @used[menu].add(pick.letter) }
+    for menu in @menus_of[label] { @holders[menu].put(pick.letter, label) }
   }
 }
 
 fn Board.release(edit self, labels: [Size]) {
   for label in labels {
     pick = @picks[label].take() else continue
-    for menu in @menus_of[label] { _ = @used[menu].swap_remove(pick.letter) }
+    for menu in @menus_of[label] { _ = @holders[menu].swap_remove(pick.letter) }
   }
 }
 
@@ -85,4 +88,61 @@ pub fn Board.improve(
 
   @place(labels, before)
   false
+}
+
+const longest_chain = 6
+
+// A search for moves that make room. `undo` has each label that moved, with the pick that it had.
+type Chain { effort: Int, waiting: List<Size> = [], undo: List<(Size, Choice?)> = [] }
+
+// Tries to give a label a letter by moving the labels that have it, and those that have their next
+// letters, shortest chains first. Nobody loses a letter, and if it returns false, nothing has
+// moved. The effort is the number of times that it may look up a letter in a menu.
+pub fn Board.make_room(edit self, label: Size, effort: Int) -> Bool {
+  require @is_open[label] and @picks[label] is none
+
+  var chain = Chain { effort }
+  for depth in 1..=longest_chain {
+    if @seat(label, depth, edit chain) { return true }
+  }
+
+  false
+}
+
+fn Board.seat(edit self, label: Size, depth: Int, edit chain: Chain) -> Bool {
+  for choice in copy @puzzle.labels[label].choices {
+    if chain.effort <= 0 { return false }
+    chain.effort -= @menus_of[label].size
+    var rivals = @menus_of[label].filter_map(menu => @holders[menu].get(choice.letter)).sorted()
+    rivals.dedup()
+    if rivals.any(rival => depth == 0 or not @is_open[rival] or chain.waiting.has(rival)) {
+      continue
+    }
+
+    start = chain.undo.size
+    for moved in rivals + [label] { chain.undo.push((moved, @picks[moved])) }
+    @release(rivals)
+    @place([label], [choice])
+    if @seat_rivals(label, rivals, depth - 1, edit chain) { return true }
+    for (moved, pick) in reverse chain.undo.split_off(start) {
+      @release([moved])
+      @place([moved], [pick])
+    }
+  }
+
+  false
+}
+
+// The label that took their letter keeps it meanwhile.
+fn Board.seat_rivals(
+  edit self,
+  label: Size,
+  rivals: [Size],
+  depth: Int,
+  edit chain: Chain,
+) -> Bool {
+  chain.waiting.push(label)
+  are_seated = rivals.all(rival => @seat(rival, depth, edit chain))
+  _ = chain.waiting.pop()
+  are_seated
 }

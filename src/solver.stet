@@ -13,6 +13,10 @@ const group_effort = 2_000_000
 const nearby_effort = 40_000
 const nearby_sizes = [40, 120, 360]
 
+// Chains of moves get this much effort for one label, and for one round of all the labels.
+const chain_effort = 200_000
+const round_effort = 20_000_000
+
 pub fn solve(given: Puzzle) -> Answer {
   var state = Board.new(given), unsettled = List<Size>()
   match_menus(edit state)
@@ -36,7 +40,11 @@ pub fn solve(given: Puzzle) -> Answer {
     }
   }
 
+  // A label that's in many menus has too many neighbors for those, so chains of moves are tried
+  // too.
   match_menus(edit state)
+  while make_room(edit state, unsettled) { match_menus(edit state) }
+
   is_doubtful = unsettled.any(label => state.picks[label] is none)
   Answer { letters: state.letters(), is_doubtful }
 }
@@ -73,6 +81,17 @@ fn search_among(edit state: Board, labels: [Size], max_branches: Int) -> Bool {
   })
 
   is_complete
+}
+
+// Returns true if a chain of moves gave a letter to any of these labels that had none.
+fn make_room(edit state: Board, labels: [Size]) -> Bool {
+  lacking = labels.filter(label => state.picks[label] is none)
+  var has_gained = false
+  for label in lacking {
+    if state.make_room(label, min(chain_effort, round_effort / lacking.size)) { has_gained = true }
+  }
+
+  has_gained
 }
 
 // Matches each menu in turn, around the letters of the others, until none can be improved. After
