@@ -3,6 +3,10 @@
 ## Open questions
 - **What do the owner's label files look like?** The spec names no format. The program reads UTF-8
   lines of `key = text`, with `&` as the marker, and one language in a run.
+- **Which placeholders and escapes do the labels use?** Only those under "Other rules" are
+  protected. `% d`, `[name]`, `@name@`, and a hint that follows spaces or `\a`, are read as wording
+  and may get a marker. `&\u00c9chelle`, `%d&mm` and `&Nom;Prénom` may work in the owner's toolkit,
+  but are refused.
 - **May a working shortcut move to make room for another label?** The spec says that working choices
   are kept and then the rest are assigned, so it never does. The other label is reported instead.
 - **What if two pinned labels clash?** "No two labels share a shortcut" and "pinned shortcuts never

@@ -93,10 +93,13 @@ breach through. If it fails, that's a bug, and the program stops with code 101 a
 - What all of the above relies on: parsing the files' lines and finding each key's text, telling
   which characters can be marked, and which letters are the same in another case. That last is tried
   on every character that has a case.
+- That no marker goes inside a placeholder, an escape or a tag, where it would spoil the wording. The
+  check above doesn't see that, and only the notations in NOTES.md are recognized.
 - That the search finds an answer that passes the check, and that nothing else crashes.
 - That the four aims are kept in order, and in small cases met as well as they can be. In one menu
   with over 250 labels and as many different letters, the last three aims may be mixed.
 - That a second run changes nothing.
 - The rest of the report: the changes, who has each letter, the crowded menus and the counts.
 - Saving during a crash, an edit or a second run. Each file is replaced whole, but a crash can come
-  between two files, and another run then finishes the work.
+  between two files, and another run then finishes the work. An edit that another program makes just
+  as its file is replaced can be lost.
