@@ -1,16 +1,9 @@
 # Notes
 
 ## Open questions
-- **What do the owner's label files look like?** The spec names no format. The program reads UTF-8
-  lines of `key = text`, with `&` as the marker, and one language in a run.
-- **Which placeholders and escapes do the labels use?** Only those under "Other rules" are
-  protected. `% d`, `[name]`, `@name@`, and a hint that follows spaces or `\a`, are read as wording
-  and may get a marker. `&\u00c9chelle`, `%d&mm` and `&Nom;Prénom` may work in the owner's toolkit,
-  but are refused.
-- **May a working shortcut move to make room for another label?** The spec says that working choices
-  are kept and then the rest are assigned, so it never does. The other label is reported instead.
-- **What if two pinned labels clash?** "No two labels share a shortcut" and "pinned shortcuts never
-  change" can't both hold then. The program names the labels and changes no file.
+- **Should a run be refused if only some of its `--released` files are also its label files?** It's
+  allowed. But saving such a file changes what the next run takes as released, so that run may move
+  more markers, to keep rule 8. Copies of the released files avoid that.
 
 ## Rules that must always hold
 1. No two labels that I see together have the same shortcut, whatever its case.
@@ -18,22 +11,37 @@
    has none.
 3. A pinned shortcut never changes.
 4. The wording never changes. Only the markers move, and the rest of each file stays as it was.
-5. A shortcut that already works stays where it is.
+5. Without `--released`, a shortcut that already works stays where it is.
 6. No label goes without a shortcut while one of its letters is free.
 7. A label file is never left half written, and a run that only checks changes nothing.
 
+With `--released`, an unpinned label *wants* the letter that it shipped with, if its marker is on
+that letter or a new marker could go on it.
+
+8. A label gets the letter that it wants, unless it's visible with a label that's pinned on that
+   letter or wants it too.
+9. I'm told of every released letter that a label in my menus loses.
+10. No label is off a letter that it wants while that letter is free. No marker leaves a letter that
+    stays free, except to go to its released one.
+
 ## Other rules
+- Two pins that clash refuse the run.
 - An existing marker on an accented letter or a symbol, as in `&?`, works unless it clashes. A new
   marker only goes on a letter or a digit, and never on a Chinese, Japanese or Korean character.
 - É and é are one shortcut, however they're encoded, and e is another. I, i, İ and ı are all one.
 - No marker goes in a placeholder (`%s`, `%1`, `%1!s!`, `$name`, `{name}`), an escape (`\n`, `\xe9`,
   `\u00e9`), an HTML tag or comment, or the hint after a tab or `\t`. Nor does one go where it would
-  spell an entity, as `&amp;`.
+  spell an entity, as `&amp;`. Any other notation, such as `[name]`, is wording.
 - A placeholder runs to the end of its word, so `%dmm` has no letter to mark and `%s-Datei` has five.
 - `<Aucun>` is wording. It's a tag if its name is a common one, such as `b` or `br`, or if it has a
   slash at either end, an attribute or an end tag.
 - Where labels clash, as many as possible keep their familiar letter. A letter that's kept isn't
-  marked down for its accent or its place in the word.
+  marked down for its accent or its place in the word, with or without `--released`.
+- In a menu with over 250 labels and letters, the aims after the first may be mixed.
+- A key that's defined twice among the released files is refused even if it's in no menu.
+- A pinned label that's on its released letter counts as keeping it.
+- What a label wants is judged before the run. So one that loses `&?` is told who took it, and on
+  the next run that it can't be marked.
 - The start of a lowercase word of one or two letters, such as "de", ranks below other words' starts.
 - A label that gets no shortcut loses its marker, and every menu that it's in is called crowded,
   unless it has no letters at all.
