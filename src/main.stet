@@ -130,7 +130,7 @@ fn run(options: Options) -> Outcome {
     snapshots.push(snapshot)
   }
 
-  before = project.load(menu_list, sources)
+  before = project.load(menu_list, sources, [])
   repaired = repair.repair(before, Keyboard(options.keys))
   after = repaired.after
   description = report.describe(before, repaired, is_saved: not options.check)

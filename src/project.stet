@@ -6,15 +6,31 @@ import ./menu_file
 import ./puzzle { Menu }
 import ./source { Refusal, Source }
 
-// `file` is a position in the project's files, and `marked` is the spot that has the marker.
-pub data Label { file: Size, entry: Entry, wording: Text, marked: Spot?, is_pinned: Bool = false }
+pub data Label {
+  file: Size,  // a position in the project's files
+  entry: Entry,
+  wording: Text,
+  marked: Spot?,  // the spot that has the marker
+  is_pinned: Bool = false,
+  released: Char? = none,  // its letter in the last release
+}
 
 pub fn Label.letter(self) -> Char? { @marked?.letter }
+
+// Its released letter, if it isn't pinned, and its marker is on that letter or could go on it.
+pub fn Label.wanted(self) -> Char? {
+  letter = try @released
+  if @is_pinned { return none }
+  can_mark = @letter() == letter
+    or letters.spots(@wording).any(spot => spot.letter == letter and spot.place != :symbol)
+  if can_mark { letter } else { none }
+}
 
 // Only `load` makes one, so its labels are always the ones that its files hold.
 pub type Project {
   pub readonly menu_list: Source,
   pub readonly files: List<Source>,
+  pub readonly released_files: List<Source>,
   pub readonly labels: List<Label>,  // those in some menu, in the order of the list
   pub readonly menus: List<Menu>,
   pub readonly menu_names: List<Text>,
@@ -62,10 +78,17 @@ spec fn has_items(labels: [Label], members: [Size], items: [menu_file.Item]) -> 
 
 pub fn Project.letters(self) -> List<Char?> { @labels.map(label => label.letter()) }
 
+pub fn Project.has_release(self) -> Bool { not @released_files.is_empty() }
+
 pub fn Project.locate(self, label: Label) -> Text { @files[label.file].locate(label.entry.line) }
 
-pub fn load(take menu_list: Source, take files: List<Source>) -> Project {
+pub fn load(
+  take menu_list: Source,
+  take files: List<Source>,
+  take released_files: List<Source>,
+) -> Project {
   claim if succeeds { result.menu_list == menu_list and result.files == files }
+  claim if succeeds { result.released_files == released_files }
   claim if succeeds {
     any menu_file.parse(list, _) returned listed {
       list == menu_list and follows_listing(result.labels, result.menus, listed)
@@ -75,6 +98,7 @@ pub fn load(take menu_list: Source, take files: List<Source>) -> Project {
   var problems = List<Text>()
   listed = menu_file.parse(menu_list, edit problems)
   entries = entries_by_key(files, edit problems)
+  released_entries = entries_by_key(released_files, edit problems)
   refuse_any(problems)
   if listed.is_empty() { problems.push("{menu_list.name}: there are no menus in it") }
 
@@ -108,7 +132,7 @@ pub fn load(take menu_list: Source, take files: List<Source>) -> Project {
         }
 
         positions.put(item.key, labels.size)
-        labels.push(label)
+        labels.push(Label { ..label, released: released_letter(released_entries, item.key) })
       }
 
       at = positions[item.key]
@@ -124,6 +148,7 @@ pub fn load(take menu_list: Source, take files: List<Source>) -> Project {
   Project {
     menu_list,
     files,
+    released_files,
     labels,
     menus,
     menu_names: listed.map(menu => menu.name),
@@ -180,4 +205,11 @@ fn read_label(file: Size, entry: Entry) -> Label {
   }
 
   Label { file, entry, wording, marked }
+}
+
+// A release can't be mended any more, so an & that would be refused today just gives no letter.
+fn released_letter(entries: Map<Text, (Size, Entry)>, key: Str) -> Char? {
+  (file, entry) = try entries.get(key)
+  label = read_label(file, entry) catch _ { return none }
+  label.letter()
 }

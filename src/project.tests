@@ -1,7 +1,7 @@
 import ./samples { loaded }
 
-fn problems(menus: Str, files: [Str]) -> List<Text> {
-  _ = loaded(menus, files) catch refusal { return refusal.problems }
+fn problems(menus: Str, files: [Str], released: [Str] = []) -> List<Text> {
+  _ = loaded(menus, files, released) catch refusal { return refusal.problems }
   []
 }
 
@@ -35,4 +35,38 @@ test "an & that may be part of the wording is refused, once for each label" {
   )
 
   expect problems("[M]\na\n[N]\na", ["a = {text}"]) == ["fr0:1: a {mistake.message}"]
+}
+
+test "a released letter is the one marked under the key, whatever the wording, case or file" {
+  released = ["b = &E\u{301}chelle\ngone = &Zoom", "", "a = Tra&cer\nc = R&&D"]
+  read = loaded("[M]\na\nb\nc\nd", ["a = &A\nb = B\nc = C\nd = D"], released)
+  expect read.labels.map(label => label.released) == ['c', 'é', none, none]
+  expect read.unlisted_count == 0
+}
+
+test "a released text with an & that would be refused has no letter" {
+  text = each("&Cercle & disque", "Nom&nbsp;:", "Copier & coller", "Fin&", "&%1", `A\tCtrl+&O`)
+  expect loaded("[M]\na", ["a = A"], ["a = {text}"]).labels[0].released is none
+}
+
+test "released files are refused as label files are, even for a key that's in no menu" {
+  expect problems("[M]\na", ["a = A\nb"], ["x = X\ny", "x = X"]) == [
+    "fr0:2: expected KEY = TEXT",
+    "old0:2: expected KEY = TEXT",
+    "old1:1: x is already defined at old0:1",
+  ]
+}
+
+fn wanted(item: Str, text: Str, released: Str) -> Char? {
+  loaded("[M]\n{item}", ["a = {text}"], ["a = {released}"]).labels[0].wanted()
+}
+
+test wanted {
+  "a", "&Lancer le traçage", "&Tracer"  => 't'
+  "a", "Modifier l’échelle", "&Échelle" => 'é'
+  "a", "Aide &?", "&?"                  => '?'
+  "a", "&Aide ?", "&?"                  => none
+  "a", "Effacer %s", "&Supprimer"       => none
+  "a", "Ecart", "&Écart"                => none
+  "a pinned", "&Vue", "&Vue"            => none
 }

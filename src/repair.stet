@@ -28,7 +28,10 @@ pub fn repair(before: Project, keyboard: Keyboard) -> Repair {
   files = rewritten(before, keyboard, answer.letters)
 
   // The new files are read back, so that what's checked is what will be saved.
-  after = project.load(before.menu_list, files) catch _ { panic("the new files can be read") }
+  after = project.load(before.menu_list, files, before.released_files) catch _ {
+    panic("the new files can be read")
+  }
+
   if not given.accepts(after.letters()) or not changes.only_moves_markers(before, after) {
     panic("the new files follow the rules")
   }
