@@ -2,25 +2,26 @@
 import graph
 import ./puzzle { Choice, Cost }
 
-// The labels with no letter, the unfamiliar letters, those that need an extra key, and the sum of
-// the ranks. Tuples compare from the left, so no amount of a later part makes up for an earlier
-// one.
-pub type Total = (Int, Int, Int, Int)
+// The labels with no letter, the released letters (negated), the unfamiliar letters, those that
+// need an extra key, and the sum of the ranks. Tuples compare from the left, so no amount of a
+// later part makes up for an earlier one.
+pub type Total = (Int, Int, Int, Int, Int)
 
 pub fn total(picks: [Choice?]) -> Total {
-  var missing = 0, unfamiliar = 0, extra_keys = 0, ranks = 0
+  var missing = 0, released = 0, unfamiliar = 0, extra_keys = 0, ranks = 0
   for pick in picks {
     cost = pick?.cost else {
       missing += 1
       continue
     }
 
+    if cost.is_released { released += 1 }
     if cost.is_unfamiliar { unfamiliar += 1 }
     if cost.needs_extra_key { extra_keys += 1 }
     ranks += cost.rank
   }
 
-  (missing, unfamiliar, extra_keys, ranks)
+  (missing, -released, unfamiliar, extra_keys, ranks)
 }
 
 const no_letter_weight = u32.max_value()
@@ -44,6 +45,14 @@ pub fn cheapest(options: [List<Choice>]) -> List<Choice?> {
     }
   }
 
+  if options.any(choices => choices.any(choice => choice.cost.is_released)) {
+    by_flow(options, columns)
+  } else {
+    by_assignment(options, columns)
+  }
+}
+
+fn by_assignment(options: [List<Choice>], columns: Map<Char, Size>) -> List<Choice?> {
   // A label that's matched with a letter that it doesn't have gets none, and costs the same as
   // that.
   var costs = List.filled(options.size * columns.size, no_letter_weight)
@@ -63,4 +72,46 @@ pub fn cheapest(options: [List<Choice>]) -> List<Choice?> {
   }
 
   picks
+}
+
+// The weights of an assignment have no room for released letters. A flow is slower, but it makes as
+// many picks as it can by itself, so it needs no weight for a missing letter.
+fn by_flow(options: [List<Choice>], columns: Map<Char, Size>) -> List<Choice?> {
+  // The nodes are the labels, the letters, the source and the sink. The first edges are the
+  // choices.
+  source = options.size + columns.size
+  sink = source + 1
+  max_picks = min(options.size, columns.size)
+  var edges = List<(Int, Int)>(), costs = List<u32>()
+  for row, choices in options {
+    for choice in choices {
+      edges.push((row, options.size + columns[choice.letter]))
+      costs.push(flow_weight(choice.cost, max_picks))
+    }
+  }
+
+  for label in 0..options.size { edges.push((source, label)) }
+  for letter in options.size..source { edges.push((letter, sink)) }
+  costs.grow_to(edges.size, 0)
+
+  network = graph.Network.from_edges(sink + 1, edges) else panic("each edge joins two nodes")
+  flow = network.min_cost_flow(source, sink, List.filled(edges.size, u32(1)), costs, max_picks)
+  var picks: List<Choice?> = List.filled(options.size, none)
+  for edge, choice in options.flat_map(choices => choices) {
+    if flow.edge_flows[edge] > 0 { picks[edges[edge].0] = choice }
+  }
+
+  picks
+}
+
+// Sums of these are in the same order as their Totals, for up to 250 picks. Beyond that, the cap
+// only mixes the last two parts.
+fn flow_weight(cost: Cost, max_picks: Size) -> u32 {
+  unfamiliar = Int(u32.max_value()) / (max_picks + 3)
+  last_parts = (if cost.needs_extra_key { 1 << 16 } else { 0 }) + Int(cost.rank)
+  u32(
+    (if cost.is_released { 0 } else { unfamiliar * (max_picks + 1) })
+      + (if cost.is_unfamiliar { unfamiliar } else { 0 })
+      + min(last_parts, unfamiliar / (max_picks + 1))
+  )
 }

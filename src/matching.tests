@@ -1,7 +1,8 @@
 // A chain of labels, in which each prefers its own letter and can also take the next one. The label
-// in front of them has `first`, and can also take the chain's first letter, which moves them all.
-fn does_chain_move(size: Size, first: Cost?, moved: Cost) -> Bool {
-  var options: List<List<Choice>> = [[Choice { letter: letter(1), cost: Cost {} }]]
+// in front of them has `first`, and can also take the chain's first letter, which moves them all
+// and costs it `entering`.
+fn does_chain_move(size: Size, first: Cost?, moved: Cost, entering: Cost = Cost {}) -> Bool {
+  var options: List<List<Choice>> = [[Choice { letter: letter(1), cost: entering }]]
   if first is some(cost) { options[0].push(Choice { letter: letter(0), cost }) }
   for at in 1..=size {
     options.push([
@@ -33,4 +34,34 @@ test "in a menu of any size, one more letter outweighs all the rest" {
   set_time_limit(120s)
   worst = Cost { is_unfamiliar: true, needs_extra_key: true, rank: 255 }
   expect does_chain_move(each(249, 300), none, worst)
+}
+
+test "in a menu of any size, one released letter outweighs all of the lesser parts" {
+  worst = Cost { is_unfamiliar: true, needs_extra_key: true, rank: 255 }
+  released = Cost { is_released: true, is_unfamiliar: true }
+  expect does_chain_move(each(1, 249, 600), Cost {}, worst, entering: released)
+}
+
+test "the lesser parts keep their order in a menu of 250 labels with released letters" {
+  released = Cost { is_released: true }
+  (first, moved, is_moved) = each(
+    (Cost { is_unfamiliar: true }, Cost { needs_extra_key: true, rank: 255 }, true),
+    (Cost { needs_extra_key: true }, Cost { rank: 255 }, true),
+    (Cost { rank: 250 }, Cost { rank: 1 }, true),
+    (Cost { rank: 248 }, Cost { rank: 1 }, false),
+  )
+
+  expect does_chain_move(249, Cost { ..first, is_released: true }, moved, released) == is_moved
+}
+
+test "one more letter outweighs any number of released ones" {
+  var options: List<List<Choice>> = [[Choice { letter: letter(1), cost: Cost {} }]]
+  for at in 1..=300 {
+    options.push([
+      Choice { letter: letter(at), cost: Cost { is_released: true } },
+      Choice { letter: letter(at + 1), cost: Cost { is_unfamiliar: true } },
+    ])
+  }
+
+  expect not cheapest(options).has(none)
 }

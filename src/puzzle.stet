@@ -1,8 +1,13 @@
 // The problem with the text taken out of it, and the rules that an answer has to follow.
 // A label is known by its position, and an answer has a letter or none at each position.
 
-// What's lost by giving a label some letter, from the most serious loss to the least.
-pub data Cost { is_unfamiliar: Bool = false, needs_extra_key: Bool = false, rank: u8 = 0 }
+// What it means to give a label some letter, from the most important part to the least.
+pub data Cost {
+  is_released: Bool = false,    // This part is a gain, and the others are losses.
+  is_unfamiliar: Bool = false,  // The marker isn't on the letter now.
+  needs_extra_key: Bool = false,
+  rank: u8 = 0,
+}
 
 // A letter that a label could have. The cheaper ones are preferred. A label lists each letter once.
 pub data Choice { letter: Char, cost: Cost }
