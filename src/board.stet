@@ -1,6 +1,6 @@
-// An answer that's being worked out. Pinned and working letters are placed at the start and stay.
-// Any other label that they leave a letter for is open, and can take one that's free in all its
-// menus.
+// An answer that's being worked out. Pins, and reserved letters that nobody contests, are placed
+// at the start and stay. Any other label that they leave a letter for is open, and can take one
+// that's free in all its menus.
 import ./matching { Total }
 import ./puzzle { Choice, Cost, Puzzle }
 
@@ -28,11 +28,12 @@ pub fn Board.new(given: Puzzle) -> Board {
     holders: List.filled(given.menus.size, Map<Char, Size>()),
   }
 
-  clashed = puzzle.clashing(given.menus, given.letters())
+  reserved = given.reserved()
+  contested = puzzle.clashing(given.menus, reserved)
   var unplaced = List<Size>()
   for at, label in given.labels {
-    if label.is_pinned or label.letter is not none and not clashed.has(at) {
-      board.place([at], [label.letter.map(letter => Choice { letter, cost: Cost {} })])
+    if label.is_pinned or reserved[at] is not none and not contested.has(at) {
+      board.place([at], [reserved[at].map(letter => Choice { letter, cost: Cost {} })])
     } else {
       unplaced.push(at)
     }
@@ -45,6 +46,14 @@ pub fn Board.new(given: Puzzle) -> Board {
   }
 
   board
+}
+
+// Gives each open label of a new board its letter from this list, if that's still free.
+pub fn Board.start_from(edit self, letters: [Char?]) {
+  for label, letter in letters {
+    if not @is_open[label] { continue }
+    @place([label], [@free_choices(label).first_where(choice => choice.letter == letter)])
+  }
 }
 
 fn Board.free_choices(self, label: Size) -> List<Choice> {

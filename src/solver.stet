@@ -1,7 +1,7 @@
 // Chooses the letters.
 import ./board { Board }
 import ./matching
-import ./puzzle { Menu, Puzzle }
+import ./puzzle { Label, Menu, Puzzle }
 import ./search
 
 // `is_doubtful` says that a label has no letter, and that a longer search might have found it one.
@@ -19,6 +19,9 @@ const round_effort = 20_000_000
 
 pub fn solve(given: Puzzle) -> Answer {
   var state = Board.new(given), unsettled = List<Size>()
+
+  // With a release, working shortcuts are open too. Starting from them, one only moves for a gain.
+  if given.has_release { state.start_from(given.letters()) }
   match_menus(edit state)
 
   // Groups have no menu in common, so each is searched by itself.
@@ -33,8 +36,7 @@ pub fn solve(given: Puzzle) -> Answer {
   // In a group that was too large, smaller searches around each disappointed label still help.
   for size in nearby_sizes {
     for label in unsettled {
-      pick = state.picks[label]
-      if pick is none or given.labels[label].letter is some(familiar) and pick?.letter != familiar {
+      if is_disappointed(given.labels[label], state.picks[label]?.letter) {
         _ = search_among(edit state, nearest(state, label, size), nearby_effort / size)
       }
     }
@@ -47,6 +49,10 @@ pub fn solve(given: Puzzle) -> Answer {
 
   is_doubtful = unsettled.any(label => state.picks[label] is none)
   Answer { letters: state.letters(), is_doubtful }
+}
+
+fn is_disappointed(label: Label, given: Char?) -> Bool {
+  given is none or (label.wanted else label.letter) is some(hoped_for) and given != hoped_for
 }
 
 // The open labels that are linked to this one by a chain of menus, nearest first.

@@ -303,3 +303,9 @@ test "no label in a large tangle lacks a letter whose holders could step aside" 
     }
   }
 }
+
+test "with a release, a working letter makes room, unless it's the released one" {
+  (wanted, expected): (Char?, List<Char?>) = each((none, ['b', 'a']), ('a', ['a', none]))
+  labels = [Label { ..label("ab", 'a'), wanted }, label("a")]
+  expect solve(Puzzle { labels, menus: [[0, 1]], has_release: true }).letters == expected
+}
