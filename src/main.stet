@@ -15,13 +15,18 @@ data Options {
   menus: cli.File,  // the list of which labels appear together
   check: Bool,      // report what would change, and save nothing
   keys: Text = "",  // letters beyond a to z that have their own key, such as éèàç
+  // a label file of the last release, whose letters are kept (repeat it for each)
+  released: List<cli.File>,
   files: Files,
 }
 
 type Files = List<cli.File> where it.size > 0, "name at least one label file"
 
 Options is cli.Cli {
-  menus as "--menus FILE", keys as "--keys LETTERS", files as "LABELS"
+  menus as "--menus FILE",
+  keys as "--keys LETTERS",
+  released as "--released FILE",
+  files as "LABELS"
 }
 
 table Outcome  | exit_code: u8 {
@@ -130,7 +135,12 @@ fn run(options: Options) -> Outcome {
     snapshots.push(snapshot)
   }
 
-  before = project.load(menu_list, sources, [])
+  var released = List<Source>()
+  for file in options.released {
+    released.push(Source { name: file.text(), bytes: io.read(file.path()) })
+  }
+
+  before = project.load(menu_list, sources, released)
   repaired = repair.repair(before, Keyboard(options.keys))
   after = repaired.after
   description = report.describe(before, repaired, is_saved: not options.check)

@@ -22,7 +22,8 @@ const last_rank = 15  // Of two spots of a kind, the earlier is better, up to th
 
 pub data Candidate { spot: Spot, cost: Cost }
 
-// The best spot for each letter. The one that's marked now costs nothing.
+// The best spot for each letter. The one that's marked now costs nothing, and the released letter
+// isn't marked down for its accent or its place.
 pub fn candidates(label: Label, keyboard: Keyboard) -> List<Candidate> {
   // No letter is left out, however poor it is.
   claim every spot in letters.spots(label.wording) {
@@ -54,6 +55,10 @@ pub fn candidates(label: Label, keyboard: Keyboard) -> List<Candidate> {
     needs_extra_key = not keyboard.has_key(spot.letter)
     cost = Cost { is_unfamiliar: true, needs_extra_key, rank: u8(rank) }
     best.put(spot.letter, Candidate { spot, cost })
+  }
+
+  if label.wanted() is some(letter) {
+    best[letter].cost = Cost { is_released: true, is_unfamiliar: label.letter() != letter }
   }
 
   best.values()

@@ -1,4 +1,4 @@
-// These tests hold the letters that real labels get against the four aims in README.md.
+// These tests hold the letters that real labels get against the aims in README.md.
 import ./repair
 import ./samples { loaded }
 
@@ -47,7 +47,7 @@ test "one accent outweighs any number of words' beginnings" {
 // These have few letters between them, and no small words. A capital starts each word.
 const wordings: List<Text> = ["Arc", "Écart", "Été", "Tracé", "Carré", "Arc Tracé", "Té", "A", "Ré"]
 
-data Sketch { wording: u8, mark: u8?, is_in: [Bool; 3] }
+data Sketch { wording: u8, mark: u8?, shipped: u8?, is_in: [Bool; 3] }
 type Sketches = List<Sketch> where it.size <= 5
 
 fn Sketch.chars(self) -> List<Char> { wordings[Int(@wording) % wordings.size].char_list() }
@@ -58,6 +58,13 @@ fn Sketch.marked(self) -> Int? {
 }
 
 fn Sketch.letter(self, marked: Int?) -> Char? { unicode.lower_char(@chars()[try marked]) }
+
+fn Sketch.released(self) -> Char? { ['a', 'é', 'r', 't'][Int(try @shipped) % 4] }
+
+// Any place where the label could mark its released letter.
+fn Sketch.wanted(self) -> Int? {
+  @chars().find_where(char => unicode.lower_char(char) == @released()).map(at => Int(at))
+}
 
 fn Sketch.text(self, marked: Int?) -> Text {
   var text = ""
@@ -83,9 +90,12 @@ fn clashes_with_any(sketches: [Sketch], marks: [Int?], label: Int) -> Bool {
 }
 
 // How far some markers fall short of each aim, in the aims' order. The last aim has two parts.
-fn shortfall(sketches: [Sketch], marks: [Int?]) -> (Int, Int, Int, Int, Int) {
-  var missing = 0, unfamiliar = 0, accented = 0, inside = 0, lateness = 0
+type Shortfall = (Int, Int, Int, Int, Int, Int)
+
+fn shortfall(sketches: [Sketch], marks: [Int?]) -> Shortfall {
+  var missing = 0, lost = 0, unfamiliar = 0, accented = 0, inside = 0, lateness = 0
   for label, sketch in sketches {
+    if sketch.released() is some(letter) and sketch.letter(marks[label]) != letter { lost += 1 }
     at = marks[label] else {
       missing += 1
       continue
@@ -95,33 +105,38 @@ fn shortfall(sketches: [Sketch], marks: [Int?]) -> (Int, Int, Int, Int, Int) {
     chars = sketch.chars()
     is_start = unicode.is_upper(chars[at])
     unfamiliar += 1
+    if sketch.letter(at) == sketch.released() { continue }
     if sketch.letter(at) == 'é' { accented += 1 }
     if not is_start { inside += 1 }
     lateness += chars[..at].count(char => char != ' ' and unicode.is_upper(char) == is_start)
   }
 
-  (missing, unfamiliar, accented, inside, lateness)
+  (missing, lost, unfamiliar, accented, inside, lateness)
 }
 
 // Tries every way to mark the rest of the labels.
-fn least_shortfall(sketches: [Sketch], marks: [Int?]) -> (Int, Int, Int, Int, Int)? {
+fn least_shortfall(sketches: [Sketch], has_release: Bool, marks: [Int?]) -> Shortfall? {
   label = marks.size
   if label > 0 and clashes_with_any(sketches, marks, label - 1) { return none }
   if label == sketches.size { return shortfall(sketches, marks) }
   before = sketches.map(sketch => sketch.marked())
   var ways: List<Int?> = [before[label]]
-  if before[label] is none or clashes_with_any(sketches, before, label) {
+  if has_release or before[label] is none or clashes_with_any(sketches, before, label) {
     ways = [none]
     for at, char in sketches[label].chars() {
       if char != ' ' { ways.push(at) }
     }
   }
 
-  ways.filter_map(way => least_shortfall(sketches, marks + [way])).min()
+  wanted = sketches.map(sketch => sketch.wanted())
+  if wanted[label] is not none and not clashes_with_any(sketches, wanted, label) {
+    ways.retain(way => sketches[label].letter(way) == sketches[label].released())
+  }
+
+  ways.filter_map(way => least_shortfall(sketches, has_release, marks + [way])).min()
 }
 
-test "no other markers would meet the aims better, in their order" (sketches: Sketches) {
-  set_time_limit(120s)
+fn repaired_marks(sketches: [Sketch], released: [Str]) -> List<Int?> {
   var menus = "", file = ""
   for key, sketch in sketches { file.add("k{key} = {sketch.text(sketch.marked())}\n") }
   for menu in 0..3 {
@@ -131,11 +146,29 @@ test "no other markers would meet the aims better, in their order" (sketches: Sk
     }
   }
 
-  saved = repair.repair(loaded(menus, [file]), Keyboard("")).after.files[0].bytes.utf8_lossy()
+  saved =
+    repair.repair(loaded(menus, [file], released), Keyboard("")).after.files[0].bytes.utf8_lossy()
   var marks = List<Int?>()
   for key, line in saved.lines() {
     marks.push(line.trim_prefix("k{key} = ").char_list().find('&').map(at => Int(at)))
   }
 
-  expect shortfall(sketches, marks) == least_shortfall(sketches, [])
+  marks
+}
+
+test "no other markers would meet the aims better, in their order" (drawn: Sketches) {
+  set_time_limit(120s)
+  sketches = drawn.map(sketch => Sketch { ..sketch, shipped: none })
+  expect shortfall(sketches, repaired_marks(sketches, [])) == least_shortfall(sketches, false, [])
+}
+
+test "nor would any others after a release" (sketches: Sketches) {
+  set_time_limit(120s)
+  var released = ""
+  for key, sketch in sketches {
+    if sketch.released() is some(letter) { released.add("k{key} = &{letter}\n") }
+  }
+
+  marks = repaired_marks(sketches, [released])
+  expect shortfall(sketches, marks) == least_shortfall(sketches, true, [])
 }

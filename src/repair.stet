@@ -63,9 +63,10 @@ fn puzzle_of(given: Project, keyboard: Keyboard) -> Puzzle {
     is_pinned: label.is_pinned,
     choices: preference.candidates(label, keyboard)
       .map(each => Choice { letter: each.spot.letter, cost: each.cost }),
+    wanted: label.wanted(),
   })
 
-  Puzzle { labels, menus: given.menus }
+  Puzzle { labels, menus: given.menus, has_release: given.has_release() }
 }
 
 // Neither of two pins may give way, so there's no answer.

@@ -1,16 +1,17 @@
 import ./samples { loaded }
 
 // Repairs one menu, whose labels are given with a | between them. A label that ends in ! is pinned.
-fn repaired(labels: Str, keys: Str = "") -> Text {
+fn repaired(labels: Str, keys: Str = "", released: Str? = none) -> Text {
   var menus = "[M]\n", file = ""
   for at, text in labels.split('|').list() {
     menus.add("k{at} {if text.ends_with("!") { "pinned" } else { "" }}\n")
     file.add("k{at} = {text}\n")
   }
 
-  repair(loaded(menus, [file]), Keyboard(keys)).after.labels
-    .map(label => label.entry.text)
-    .join("|")
+  var old_file = ""
+  for at, text in (released else "").split('|').list() { old_file.add("k{at} = {text}\n") }
+  before = if released is none { loaded(menus, [file]) } else { loaded(menus, [file], [old_file]) }
+  repair(before, Keyboard(keys)).after.labels.map(label => label.entry.text).join("|")
 }
 
 test "working choices stay, however poor they are" {
@@ -113,4 +114,28 @@ test "an awkward label is either refused or repaired" (first: List<u8>, second: 
   before = loaded("[M]\na\nb", ["a = {texts[0]}\nb = {texts[1]}"]) catch _ { return }
   once = repair(before, Keyboard("")).after
   expect repair(once, Keyboard("")).after.files == once.files
+}
+
+test "a new label doesn't take a released letter" {
+  expect repaired("&Enregistrer sous…|&Exporter…", released: "&Enregistrer sous…")
+    == "&Enregistrer sous…|E&xporter…"
+}
+
+test "a marker on the released letter stays put, and any other goes to that letter's best place" {
+  expect repaired("Copier le blo&c", released: "&Copier") == "Copier le blo&c"
+  expect repaired(each("&Ajuster ta trame", "Ajuster ta trame"), released: "&Tracer")
+    == "Ajuster ta &trame"
+}
+
+test "a pin never changes, whatever it shipped with" {
+  expect repaired("&Valider!|Annuler!", released: "Va&lider|&Annuler") == "&Valider!|Annuler!"
+}
+
+test "a released letter isn't marked down for its place" {
+  expect repaired("Arc|Cote", released: "&C|&C") == "&Arc|&Cote"
+  expect repaired("Abc|Cote Zone|&A!", released: "&C|&C") == "Ab&c|Cote &Zone|&A!"
+}
+
+test "a letter that two labels want goes to a third that has no other" {
+  expect repaired("&Arc|&Axe|A", released: "&Arc|&Axe") == "A&rc|A&xe|&A"
 }
