@@ -24,19 +24,33 @@ pub fn repair(before: Project, keyboard: Keyboard) -> Repair {
 
   refuse_clashing_pins(before)
   given = puzzle_of(before, keyboard)
-  answer = solver.solve(given)
-  files = rewritten(before, keyboard, answer.letters)
-
-  // The new files are read back, so that what's checked is what will be saved.
-  after = project.load(before.menu_list, files, before.released_files) catch _ {
-    panic("the new files can be read")
+  answer = if before.has_release() {
+    settled_answer(before, keyboard, given)
+  } else {
+    solver.solve(given)
   }
 
+  // The new files are read back, so that what's checked is what will be saved.
+  after = with_letters(before, keyboard, answer.letters)
   if not given.accepts(after.letters()) or not changes.only_moves_markers(before, after) {
     panic("the new files follow the rules")
   }
 
   Repair { after, is_doubtful: answer.is_doubtful }
+}
+
+// With a release, working shortcuts may move. So in a tangle, the next run could go on from where
+// this search stopped, and find more. This does those runs now, until one changes nothing. That
+// comes, since each change gains a shortcut, or else a released letter.
+fn settled_answer(before: Project, keyboard: Keyboard, given: Puzzle) -> solver.Answer {
+  var chosen = solver.solve(given).letters
+  loop {
+    next = solver.solve(puzzle_of(with_letters(before, keyboard, chosen), keyboard))
+    if next.letters == chosen { return next }
+
+    // That run couldn't see today's markers, and may have freed one's letter.
+    chosen = solver.tidy(given, next.letters)
+  }
 }
 
 // The puzzle has the project's menus, letters and pins, and offers every letter that can be marked.
@@ -101,6 +115,13 @@ fn refuse_clashing_pins(given: Project) {
   }
 
   if not problems.is_empty() { fail Refusal { problems } }
+}
+
+fn with_letters(before: Project, keyboard: Keyboard, answer: [Char?]) -> Project {
+  files = rewritten(before, keyboard, answer)
+  project.load(before.menu_list, files, before.released_files) catch _ {
+    panic("the new files can be read")
+  }
 }
 
 // The files with their markers on the answer's letters. A label that keeps its letter isn't

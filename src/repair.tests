@@ -1,3 +1,4 @@
+import random
 import ./samples { loaded }
 
 // Repairs one menu, whose labels are given with a | between them. A label that ends in ! is pinned.
@@ -138,4 +139,40 @@ test "a released letter isn't marked down for its place" {
 
 test "a letter that two labels want goes to a third that has no other" {
   expect repaired("&Arc|&Axe|A", released: "&Arc|&Axe") == "A&rc|A&xe|&A"
+}
+
+// Each of 60 menus has five labels of its own, and three from a pool that they all draw on. A label
+// has three of ten letters, and one in four was in the last release.
+fn tangle(seed: Int) -> Project {
+  var rng = random.new(seed), menus = "", file = "", released = ""
+  pool = List.filled_by(30, at => at)
+  count = pool.size + 60 * 5
+  for key in 0..count {
+    chars = rng.sample("abcdefghij".char_list(), 3)
+    file.add("k{key} = &{chars[0]}{chars[1]}{chars[2]}\n")
+    if rng.chance(0.25) { released.add("k{key} = &{chars[rng.below(3)]}\n") }
+  }
+
+  for first in pool.size..count by 5 {
+    menus.add("[M{first}]\n")
+    for key in rng.sample(pool, 3) + List.filled_by(5, at => first + at) { menus.add("k{key}\n") }
+  }
+
+  loaded(menus, [file], [released])
+}
+
+fn is_settled_by_one_run(before: Project) -> Bool {
+  once = repair(before, Keyboard("")).after
+  repair(once, Keyboard("")).after.files == once.files
+}
+
+// With this seed, a second search finds what the first one missed.
+test "a second run changes nothing in a large tangle with a release" {
+  set_time_limit(120s)
+  expect is_settled_by_one_run(tangle(262_144))
+}
+
+test "nor does it in any other tangle" (seed: u32) {
+  set_time_limit(120s)
+  expect is_settled_by_one_run(tangle(seed))
 }

@@ -51,6 +51,14 @@ pub fn solve(given: Puzzle) -> Answer {
   Answer { letters: state.letters(), is_doubtful }
 }
 
+// Improves an answer a menu at a time, so that no label passes over a better letter that's free.
+pub fn tidy(given: Puzzle, letters: [Char?]) -> List<Char?> {
+  var state = Board.new(given)
+  state.start_from(letters)
+  match_menus(edit state)
+  state.letters()
+}
+
 fn is_disappointed(label: Label, given: Char?) -> Bool {
   given is none or (label.wanted else label.letter) is some(hoped_for) and given != hoped_for
 }
