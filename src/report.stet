@@ -1,4 +1,5 @@
-// Tells the user what moved, which labels have no shortcut and why, and which menus are crowded.
+// Tells the user what moved, which labels lost a released letter or have no shortcut and why, and
+// which menus are crowded.
 import printf
 import unicode
 import ./letters
@@ -45,8 +46,9 @@ pub fn describe(before: Project, repaired: Repair, is_saved: Bool) -> Text {
   after = repaired.after
   var lines = changes(before, after)
   changed = lines.size
+  losses = explain_losses(before, after)
   lacks = explain_lacks(after)
-  lines += lacks + crowded_menus(after)
+  lines += losses + lacks + crowded_menus(after)
   if repaired.is_doubtful {
     lines.push("The menus are too tangled to try every arrangement, so a better one may exist.")
   }
@@ -56,6 +58,11 @@ pub fn describe(before: Project, repaired: Repair, is_saved: Bool) -> Text {
   lines.push("{sizes}: {changed} {verb}, {lacks.size} without a shortcut.")
   if after.unlisted_count > 0 {
     lines.push("Left alone: {after.unlisted_count.with_noun("label", "labels")} in no menu.")
+  }
+
+  if before.has_release() {
+    kept = before.labels.count(label => label.released is not none) - losses.size
+    lines.push("Released letters: {kept} kept, {losses.size} lost.")
   }
 
   printed(lines)
@@ -93,6 +100,52 @@ fn changes(before: Project, after: Project) -> List<Text> {
   lines
 }
 
+// The label that has each letter of a menu.
+fn holders_in(given: Project, members: [Size]) -> Map<Char, Size> {
+  Map.of_pairs(members.filter_map(at => given.labels[at].letter().map(letter => (letter, at))))
+}
+
+// One line for each label that ends without its released letter, which says why.
+fn explain_losses(before: Project, after: Project) -> List<Text> {
+  takers = takers_of_released(after)
+  var lines = List<Text>()
+  for at, label in before.labels {
+    letter = label.released else continue
+    if after.labels[at].letter() == letter { continue }
+    why = if label.is_pinned {
+      "It's pinned."
+    } else if label.wanted() is none {
+      "It can't be marked."
+    } else {
+      taker = takers.get(at) else panic("a label has the letter that it wants, if that's free")
+      "Taken by {taker}."
+    }
+
+    lines.push(
+      "{before.locate(label)}: {label.entry.key}: lost released {unicode.upper_char(letter)}. {why}"
+    )
+  }
+
+  lines
+}
+
+// For each label, the other label that has its released letter, in the first menu where one does.
+fn takers_of_released(given: Project) -> Map<Size, Text> {
+  var takers = Map<Size, Text>()
+  for menu, members in given.menus {
+    holders = holders_in(given, members)
+    for at in members {
+      letter = given.labels[at].released else continue
+      holder = holders.get(letter) else continue
+      if holder != at and not takers.has(at) {
+        takers.put(at, "{given.labels[holder].entry.key} in [{given.menu_names[menu]}]")
+      }
+    }
+  }
+
+  takers
+}
+
 // The letters that a label could be given, in the order of its wording.
 fn own_letters(label: Label) -> List<Char> {
   Set.of(
@@ -111,8 +164,7 @@ fn explain_lacks(given: Project) -> List<Text> {
 
   var reasons = Map<(Size, Char), Text>()
   for menu, members in given.menus {
-    holders =
-      Map.of_pairs(members.filter_map(at => given.labels[at].letter().map(letter => (letter, at))))
+    holders = holders_in(given, members)
     for at in members.filter(each => lacks_shortcut(given.labels[each])) {
       for letter in own_letters(given.labels[at]) {
         holder = holders.get(letter) else continue
