@@ -1,5 +1,6 @@
 // These tests run the real main on a simulated machine.
 import sim
+import unicode
 import server/scenarios { CommandResult, check_all_or_nothing, read_file, run_command, write_file }
 
 const menus = "[Fichier]\nsave\nexport\nhelp\n[Cotes]\nangle pinned\nhelp\n"
@@ -332,6 +333,26 @@ test "a key that's in two released files is refused" with scenarios {
   })
 }
 
+test "a released file that's missing or malformed is refused" with scenarios {
+  with_tool(() => {
+    write_file("old", "save = &Enregistrer\nexport")
+    (name, problem) =
+      each(("absent", ": no such file or folder"), ("old", ":2: expected KEY = TEXT"))
+    expect run_command("--released {name} {fix}")
+      == CommandResult { exit_code: 2, stderr: "shortcuts: {name}{problem}\n" }
+    expect read_file("main") == main_labels and read_file("dialogs") == dialog_labels
+  })
+}
+
+test "a released file is only saved if it's a label file too" with scenarios {
+  with_tool(() => {
+    write_file("old", dialog_labels)
+    outcome = run_command("--released main --released old {fix}")
+    expect outcome.exit_code == 0 and outcome.stdout.ends_with("letters: 2 kept, 2 lost.\n")
+    expect read_file("main") == repaired_main_labels and read_file("old") == dialog_labels
+  })
+}
+
 // Generated labels are made of a few pieces, so that they often clash. `letter` is the shortcut
 // that a piece gives if it's marked.
 table Piece     | text: Str  | letter: Char? {
@@ -354,7 +375,15 @@ table Layout | lead: Str      | equals: Str | ending: Str {
   noted      | "# a = &b\r\n" | " = "       | "\r\n\r\n"
 }
 
-data Sketch { pieces: List<Piece>, layout: Layout, mark: u8?, is_pinned: Bool, is_in: [Bool; 3] }
+data Sketch {
+  pieces: List<Piece>,
+  layout: Layout,
+  mark: u8?,
+  shipped: Piece?,
+  is_pinned: Bool,
+  is_in: [Bool; 3],
+}
+
 type Sketches = List<Sketch> where it.size <= 8
 
 // The piece that has the marker at first.
@@ -372,6 +401,11 @@ fn Sketch.line(self, key: Int, marked: Int?) -> Text {
   line + @layout.ending
 }
 
+fn Sketch.wanted(self) -> Char? {
+  letter = try @shipped?.letter
+  if not @is_pinned and @pieces.any(piece => piece.letter == letter) { letter } else { none }
+}
+
 // Says whether a label that's visible together with this one has the letter.
 fn is_taken(sketches: [Sketch], letters: [Char?], label: Int, letter: Char?) -> Bool {
   for other, sketch in sketches {
@@ -384,9 +418,56 @@ fn is_taken(sketches: [Sketch], letters: [Char?], label: Int, letter: Char?) -> 
   false
 }
 
+// What the report should say of a label that ends without its released letter.
+fn why_lost(sketches: [Sketch], after: [Char?], label: Int) -> Text {
+  if sketches[label].is_pinned { return "It's pinned." }
+  letter = sketches[label].wanted() else return "It can't be marked."
+  for menu in 0..3 {
+    for other, sketch in sketches {
+      if sketch.is_in[menu] and sketches[label].is_in[menu] and after[other] == letter {
+        return "Taken by k{other} in [M{menu}]."
+      }
+    }
+  }
+
+  panic("k{label} wants a letter that's free")
+}
+
+fn check_release(sketches: [Sketch], before: [Char?], after: [Char?], stdout: Str) {
+  rivals = List.filled_by(sketches.size, key => if sketches[key].is_pinned {
+    before[key]
+  } else {
+    sketches[key].wanted()
+  })
+
+  var kept = 0, lost = 0
+  for key, sketch in sketches {
+    if not sketch.is_in.has(true) { continue }
+    released = sketch.shipped?.letter
+    if released is not none and after[key] == released {
+      kept += 1
+      continue
+    }
+
+    expect before[key] is none
+      or after[key] == before[key]
+      or is_taken(sketches, after, key, before[key])
+    letter = released else continue
+    lost += 1
+    expect sketch.wanted() is none or is_taken(sketches, rivals, key, letter)
+    why = why_lost(sketches, after, key)
+    expect stdout.contains("k{key}: lost released {unicode.upper_char(letter)}. {why}\n")
+  }
+
+  expect stdout.count("lost released") == lost
+  expect stdout.ends_with("\nReleased letters: {kept} kept, {lost} lost.\n")
+}
+
 test "the saved file follows every rule, judged without the program's own code" (sketches: Sketches)
     with scenarios {
-  var list = "", original = "", before = List<Char?>(), pins = List<Char?>()
+  has_release = each(false, true)
+  command = if has_release { "--menus menus --released old main" } else { "--menus menus main" }
+  var list = "", original = "", released = "", before = List<Char?>(), pins = List<Char?>()
   for menu in 0..3 {
     list.add("[M{menu}]\n")
     for key, sketch in sketches {
@@ -398,6 +479,7 @@ test "the saved file follows every rule, judged without the program's own code" 
 
   for key, sketch in sketches {
     original.add(sketch.line(key, sketch.marked()))
+    if sketch.shipped is some(piece) { released.add("k{key} = x&{piece.text}\n") }
     before.push(if sketch.marked() is some(at) { sketch.pieces[at].letter } else { none })
     pins.push(if sketch.is_pinned { before[key] } else { none })
   }
@@ -405,7 +487,8 @@ test "the saved file follows every rule, judged without the program's own code" 
   with_tool(() => {
     write_file("menus", list)
     write_file("main", original)
-    outcome = run_command("--menus menus main")
+    write_file("old", released)
+    outcome = run_command(command)
     saved = read_file("main") else panic("the file is gone")
     for key, pin in pins {
       if is_taken(sketches, pins, key, pin) {
@@ -425,7 +508,8 @@ test "the saved file follows every rule, judged without the program's own code" 
       rest = rest.strip_prefix(sketch.line(key, marked)) else panic("the wording of k{key} changed")
       after.push(if marked is some(at) { sketch.pieces[at].letter } else { none })
       is_working = before[key] is not none and not is_taken(sketches, before, key, before[key])
-      if sketch.is_pinned or is_working or not sketch.is_in.has(true) {
+      must_stay = if has_release { after[key] == before[key] } else { is_working }
+      if sketch.is_pinned or must_stay or not sketch.is_in.has(true) {
         expect marked == sketch.marked()
       }
     }
@@ -445,7 +529,7 @@ test "the saved file follows every rule, judged without the program's own code" 
     }
 
     expect outcome.exit_code == exit_code
-    expect run_command("--menus menus main").stdout.contains(": 0 changed")
-      and read_file("main") == saved
+    if has_release { check_release(sketches, before, after, outcome.stdout) }
+    expect run_command(command).stdout.contains(": 0 changed") and read_file("main") == saved
   })
 }

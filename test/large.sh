@@ -23,10 +23,22 @@ grep -q '^30,000 labels in 3,000 menus: .* 0 without a shortcut' out
 
 # Only markers moved, and each menu's marked letters are all different.
 tr -d '&' < original > expected
-tr -d '&' < labels | cmp - expected
-awk 'NR == FNR { letter[$1] = substr($0, index($0, "&") + 1, 1); next }
-  /^\[/ { menu = $1; next }
-  seen[menu, letter[$1]]++ { print "clash in " menu; exit 1 }' labels menus
+check_labels() {
+  tr -d '&' < "$1" | cmp - expected
+  awk 'NR == FNR { letter[$1] = substr($0, index($0, "&") + 1, 1); next }
+    /^\[/ { menu = $1; next }
+    seen[menu, letter[$1]]++ { print "clash in " menu; exit 1 }' "$1" menus
+}
+check_labels labels
+
+# Six labels in seven were released like that, and then the translators put their markers back.
+awk 'NR % 7' labels > released
+cp original next
+"$PROGRAM" --menus menus --released released next > out
+grep -q '^Released letters: 25715 kept, 0 lost' out
+"$PROGRAM" --check --menus menus --released released next > out
+check_labels next
+awk 'NR % 7' next | cmp - released
 
 # With every label in one menu, the alphabet runs out.
 { echo '[All]'; cut -d ' ' -f 1 labels; } > menus
@@ -35,3 +47,11 @@ code=0
 test "$code" = 1
 grep -q '^\[All\] is crowded' out
 test "$(grep -c '&' labels)" = "$(cut -d = -f 2 expected | fold -w 1 | grep '[a-z]' | sort -u | wc -l | tr -d ' ')"
+
+# Every released letter is contested there, and one of the labels that want it keeps it.
+code=0
+"$PROGRAM" --menus menus --released released next > out || code=$?
+test "$code" = 1
+test "$(grep -c '&' next)" = "$(grep -c '&' labels)"
+kept=$(grep -o '&.' released | sort -u | wc -l)
+test "$(grep -c ': lost released .\. Taken by ' out)" = "$((25715 - kept))"
