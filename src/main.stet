@@ -52,12 +52,19 @@ spec fn was_read(options: Options, given: Project) -> Bool {
   (any io.read(path, _) returned bytes {
     path == options.menus.path() and bytes == given.menu_list.bytes
   })
+    and are_contents_of(options.released, given.released_files)
     and given.files.size == options.files.size
     and every at, file in options.files {
       any file_changes.snapshot(path, _) returned seen {
         path == file.path() and seen.bytes == given.files[at].bytes
       }
     }
+}
+
+spec fn are_contents_of(files: [cli.File], sources: [Source]) -> Bool {
+  sources.size == files.size and every at, file in files {
+    any io.read(path, _) returned bytes { path == file.path() and bytes == sources[at].bytes }
+  }
 }
 
 spec fn was_saved(file: cli.File, repaired: Source) -> Bool {
@@ -113,6 +120,13 @@ fn run(options: Options) -> Outcome {
     }
   }
 
+  // It also names each released letter that a label ends without.
+  claim if succeeds and result != :write_failed {
+    any repair.repair(given, _) returned checked {
+      io.printed() is some(out) and report.names_every_loss(out, given, checked.after)
+    }
+  }
+
   // If it wasn't lost, the outcome says whether there's work left to do.
   claim if succeeds {
     result == :write_failed and io.write_stdout failed _
@@ -135,12 +149,7 @@ fn run(options: Options) -> Outcome {
     snapshots.push(snapshot)
   }
 
-  var released = List<Source>()
-  for file in options.released {
-    released.push(Source { name: file.text(), bytes: io.read(file.path()) })
-  }
-
-  before = project.load(menu_list, sources, released)
+  before = project.load(menu_list, sources, read_all(options.released))
   repaired = repair.repair(before, Keyboard(options.keys))
   after = repaired.after
   description = report.describe(before, repaired, is_saved: not options.check)
@@ -156,6 +165,17 @@ fn run(options: Options) -> Outcome {
   } else {
     :all_well
   }
+}
+
+fn read_all(files: [cli.File]) -> List<Source> {
+  claim if succeeds { are_contents_of(files, result) }
+
+  var sources = List<Source>()
+  for file in files {
+    sources.push(Source { name: file.text(), bytes: io.read(file.path()) })
+  }
+
+  sources
 }
 
 // Replaces each file that has to change, unless somebody has edited it since it was read.

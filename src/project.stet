@@ -4,6 +4,7 @@ import ./letters { Spot }
 import ./marker
 import ./menu_file
 import ./puzzle { Menu }
+import ./rules
 import ./source { Refusal, Source }
 
 pub data Label {
@@ -19,6 +20,8 @@ pub fn Label.letter(self) -> Char? { @marked?.letter }
 
 // Its released letter, if it isn't pinned, and its marker is on that letter or could go on it.
 pub fn Label.wanted(self) -> Char? {
+  claim every char: Char { (result == char) == rules.wants(self, char) }
+
   letter = try @released
   if @is_pinned { return none }
   can_mark = @letter() == letter

@@ -21,6 +21,10 @@ pub fn repair(before: Project, keyboard: Keyboard) -> Repair {
   claim if succeeds { rules.keeps_wording(before, result.after) }
   claim if succeeds { rules.keeps_shortcuts(before, result.after) }
   claim if succeeds { rules.keeps_files(before, result.after) }
+  claim if succeeds and not before.released_files.is_empty() {
+    rules.keeps_released(before, result.after)
+      and rules.gives_up_no_free_letter(before, result.after)
+  }
 
   refuse_clashing_pins(before)
   given = puzzle_of(before, keyboard)
@@ -53,13 +57,18 @@ fn settled_answer(before: Project, keyboard: Keyboard, given: Puzzle) -> solver.
   }
 }
 
-// The puzzle has the project's menus, letters and pins, and offers every letter that can be marked.
+// The puzzle has the project's menus, letters, pins and wants, and offers every letter that can be
+// marked.
 spec fn is_puzzle_of(given: Project, made: Puzzle) -> Bool {
   made.menus == given.menus
+    and made.has_release == not given.released_files.is_empty()
     and made.labels.size == given.labels.size
     and every at, label in given.labels {
       made.labels[at].letter == label.marked?.letter
         and made.labels[at].is_pinned == label.is_pinned
+        and (every letter: Char {
+          (made.labels[at].wanted == letter) == rules.wants(label, letter)
+        })
         and if letters.spots(label.wording) returns spots {
           every spot in spots {
             spot.place == :symbol

@@ -35,6 +35,30 @@ pub spec fn names_every_lack(report: [u8], given: Project) -> Bool {
   }
 }
 
+// The line starts as in "fr:3: file.send: lost released E.".
+spec fn names_loss(line: [u8], given: Project, label: Label, letter: Char) -> Bool {
+  given.files.get(label.file) is some(file)
+    and line.starts_with(
+      file.name.bytes
+        + ":"
+        + signed_decimal(label.entry.line)
+        + ": "
+        + label.entry.key.bytes
+        + ": lost released {unicode.upper_char(letter)}.".bytes
+    )
+}
+
+// The report has such a line for each label that ends without its released letter.
+pub spec fn names_every_loss(report: [u8], before: Project, after: Project) -> Bool {
+  every at, label in before.labels {
+    if label.released is some(letter) and after.labels.get(at)?.marked?.letter != letter {
+      any line: Text {
+        names_loss(line, before, label, letter) and has_line(report, line)
+      }
+    }
+  }
+}
+
 // The line is there, with each tab as a space and any other control character replaced.
 spec fn has_line(report: [u8], line: Str) -> Bool {
   if printable(line) returns safe { report.contains(safe) }
@@ -42,6 +66,7 @@ spec fn has_line(report: [u8], line: Str) -> Bool {
 
 pub fn describe(before: Project, repaired: Repair, is_saved: Bool) -> Text {
   claim names_every_lack(result, repaired.after)
+  claim names_every_loss(result, before, repaired.after)
 
   after = repaired.after
   var lines = changes(before, after)
@@ -107,6 +132,12 @@ fn holders_in(given: Project, members: [Size]) -> Map<Char, Size> {
 
 // One line for each label that ends without its released letter, which says why.
 fn explain_losses(before: Project, after: Project) -> List<Text> {
+  claim every at, label in before.labels {
+    if label.released is some(letter) and after.labels.get(at)?.marked?.letter != letter {
+      any line in result { names_loss(line, before, label, letter) }
+    }
+  }
+
   takers = takers_of_released(after)
   var lines = List<Text>()
   for at, label in before.labels {

@@ -51,10 +51,64 @@ pub spec fn leaves_no_letter_free(given: Project) -> Bool {
   }
 }
 
-// It's pinned, or has a shortcut that works.
+// It isn't pinned, it shipped with this letter, and its marker is on the letter or could go on it.
+pub spec fn wants(label: Label, letter: Char) -> Bool {
+  not label.is_pinned
+    and label.released == letter
+    and (label.marked?.letter == letter or not has_no_place_for(label, letter))
+}
+
+spec fn has_no_place_for(label: Label, letter: Char) -> Bool {
+  if letters.spots(label.wording) returns spots {
+    every spot in spots { spot.place == :symbol or spot.letter != letter }
+  }
+}
+
+// A label that's visible with this one is pinned on the letter, or wants it too.
+pub spec fn is_contested(given: Project, label: Int, letter: Char) -> Bool {
+  any menu in given.menus {
+    menu.has(label) and any other in menu {
+      other != label
+        and (pin_of(given, other) == letter
+          or given.labels.get(other) is some(rival) and wants(rival, letter))
+    }
+  }
+}
+
+// A label gets the released letter that it wants, unless that's contested.
+pub spec fn keeps_released(before: Project, after: Project) -> Bool {
+  every at, was in before.labels {
+    if was.released is some(letter)
+        and wants(was, letter)
+        and not is_contested(before, at, letter) {
+      after.labels.get(at)?.marked?.letter == letter
+    }
+  }
+}
+
+// Unless a label ends on its released letter, it only gives up the letter that it wants, or the one
+// that it had, to a label that's visible with it.
+pub spec fn gives_up_no_free_letter(before: Project, after: Project) -> Bool {
+  every at, was in before.labels {
+    now = after.labels.get(at)?.marked?.letter
+    if now is none or now != was.released {
+      (if was.released is some(letter) and wants(was, letter) { is_taken(after, at, letter) })
+        and if was.marked is some(spot) and now != spot.letter { is_taken(after, at, spot.letter) }
+    }
+  }
+}
+
+// It's pinned, or is on a released letter that isn't contested. With no release, any shortcut that
+// works stays.
 pub spec fn must_stay(given: Project, at: Int) -> Bool {
-  given.labels.get(at) is some(label)
-    and (label.is_pinned or label.marked is some(spot) and not is_taken(given, at, spot.letter))
+  label = given.labels.get(at) else return false
+  if label.is_pinned { return true }
+  letter = label.marked?.letter else return false
+  if given.released_files.is_empty() {
+    not is_taken(given, at, letter)
+  } else {
+    wants(label, letter) and not is_contested(given, at, letter)
+  }
 }
 
 // The same labels are in the same menus, and show the same wording.
