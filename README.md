@@ -46,8 +46,8 @@ never changes, so a pinned label with no marker stays without one.
 
 ## How letters are chosen
 
-Pinned shortcuts stay, and so do those that clash with nothing. For the other labels it aims, in
-this order, to:
+Pinned shortcuts stay. Without `--released`, so do those that clash with nothing, and for the other
+labels it aims, in this order, to:
 
 1. give as many as possible a letter;
 2. let one side of each clash keep its familiar letter;
@@ -64,6 +64,36 @@ arrangement. If a label then has no shortcut, the report says that a better one 
 For a label that gets no shortcut, the report names the label that has each of its letters. Reword
 it, or take the marker off one of those, and run the command again.
 
+## Keeping the letters of the last release
+
+Give `--released FILE` once for each label file that you last shipped. Those files are only read,
+unless they're also named as label files.
+
+    tmp/shortcuts --check --menus example/menus.txt --released example/released.labels example/fr.labels
+
+A label's *released letter* is the one that's marked under its key there, whatever the wording was.
+An unpinned label *wants* it if its marker is on that letter, or a new marker could go on it. It
+then always gets it, even if another label goes without, unless a label that's visible with it is
+pinned on that letter or wants it too.
+
+Every other unpinned label may move, even if its shortcut works. The aims are then to:
+
+1. give as many as possible a letter;
+2. keep the most released letters, whatever their accents and places;
+3. keep the most of today's markers;
+4. avoid extra keystrokes;
+5. use the beginning of a word.
+
+The report names each label that ends without its released letter, and its last line counts them. A
+lost letter doesn't change the exit code.
+
+    example/fr.labels:3: file.save_as: lost released E. Taken by file.save in [Fichier].
+    9 labels in 2 menus: 4 to change, 0 without a shortcut.
+    Released letters: 2 kept, 1 lost.
+
+The search is repeated until a second run would change nothing, so a large tangle takes several
+times as long as it does without `--released`.
+
 ## What's proved, and what's tested
 
 The proofs start from the keys, texts and menus as they're parsed, and end at the calls that save a
@@ -79,27 +109,34 @@ file and print the report. src/rules.stet states the rules.
   only checks. `--check` saves nothing, and nor does a run that exits with 2.
 - Each label that's left without a shortcut, and isn't pinned, has a "no shortcut" line in the
   report, and makes the exit code 1. The exception is exit code 3, when a save or the report failed.
+- Each label that ends without the released letter that was found for it has a "lost released" line
+  with that letter, with the same exception. Finding that letter is only tested.
 
 **Checked on every run,** on the new files before they're saved, by a check that's proved to let no
 breach through. If it fails, that's a bug, and the program stops with code 101 and saves nothing.
 - No two labels in a menu have the same letter, even if one is in other menus too.
-- A pinned label, or one whose shortcut works, is written exactly as it was.
+- A pinned label is written exactly as it was. Without `--released`, so is one whose shortcut works.
+- A label gets the released letter that it wants, unless one that's visible with it is pinned on
+  that letter or wants it too. If its marker was already there, it's written exactly as it was.
+- With `--released`, no label is off a letter that it wants while that's free, and no marker leaves
+  a letter that stays free, except for its released one.
 - No label goes without a shortcut while a letter or a digit that it could mark is free, unless it's
   pinned.
 - Every line of every file is the same, byte for byte, except for the markers of labels that may
   move. That covers wording, comments, spacing, line endings and labels that are in no menu.
 
 **Only tested:**
-- What all of the above relies on: parsing the files' lines and finding each key's text, telling
-  which characters can be marked, and which letters are the same in another case. That last is tried
-  on every character that has a case.
+- What all of the above relies on: parsing the files' lines and finding each key's text and
+  released letter, telling which characters can be marked, and which letters are the same in another
+  case. That last is tried on every character that has a case.
 - That no marker goes inside a placeholder, an escape or a tag, where it would spoil the wording. The
   check above doesn't see that, and only the notations in NOTES.md are recognized.
 - That the search finds an answer that passes the check, and that nothing else crashes.
-- That the four aims are kept in order, and in small cases met as well as they can be. In one menu
-  with over 250 labels and as many different letters, the last three aims may be mixed.
+- That the aims are kept in order, and in small cases met as well as they can be. In one menu
+  with over 250 labels and as many different letters, the aims after the first may be mixed.
 - That a second run changes nothing.
-- The rest of the report: the changes, who has each letter, the crowded menus and the counts.
+- The rest of the report: the changes, who has each letter, why a released one was lost, the crowded
+  menus and the counts.
 - Saving during a crash, an edit or a second run. Each file is replaced whole, but a crash can come
   between two files, and another run then finishes the work. An edit that another program makes just
   as its file is replaced can be lost.

@@ -12,11 +12,10 @@ import ./source { Refusal, Source }
 
 // Repairs clashing shortcut letters in the label files of one language, by moving their & markers.
 data Options {
-  menus: cli.File,  // the list of which labels appear together
-  check: Bool,      // report what would change, and save nothing
-  keys: Text = "",  // letters beyond a to z that have their own key, such as éèàç
-  // a label file of the last release, whose letters are kept (repeat it for each)
-  released: List<cli.File>,
+  menus: cli.File,           // the list of which labels appear together
+  check: Bool,               // report what would change, and save nothing
+  keys: Text = "",           // letters beyond a to z that have their own key, such as éèàç
+  released: List<cli.File>,  // a label file of the last release, whose letters are kept
   files: Files,
 }
 

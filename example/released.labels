@@ -1,0 +1,3 @@
+file.open = &Ouvrir…
+file.save_as = &Enregistrer sous…
+dim.angle = &Angle
