@@ -51,3 +51,4 @@ that letter or a new marker could go on it.
   that's twice in one menu, two menus with one name, and a list with no menus.
 - The same files always get the same letters, and a second run changes nothing.
 - A file with no changes isn't written.
+- If a save fails, the changes that were saved before it aren't listed.

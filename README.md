@@ -62,7 +62,8 @@ short chains of moves. Both are limited, so in a large tangle of menus they may 
 arrangement. If a label then has no shortcut, the report says that a better one may exist.
 
 For a label that gets no shortcut, the report names the label that has each of its letters. Reword
-it, or take the marker off one of those, and run the command again.
+it, or take the marker off one of those, and run the command again. With `--released`, only
+rewording helps, or pinning one of those on another letter.
 
 ## Keeping the letters of the last release
 
