@@ -1,9 +1,7 @@
 # Notes
 
 ## Open questions
-- **Should a run be refused if only some of its `--released` files are also its label files?** It's
-  allowed. But saving such a file changes what the next run takes as released, so that run may move
-  more markers, to keep rule 8. Copies of the released files avoid that.
+None.
 
 ## Rules that must always hold
 1. No two labels that I see together have the same shortcut, whatever its case.
@@ -24,6 +22,11 @@ that letter or a new marker could go on it.
 10. No label is off a letter that it wants while that letter is free. No marker leaves a letter that
     stays free, except to go to its released one.
 
+A label's letter is *the program's choice* unless its marker was already on it, or it wants it.
+
+11. The program never chooses a letter of `--avoid` for a label while one of its other letters is
+    free.
+
 ## Other rules
 - Two pins that clash refuse the run.
 - An existing marker on an accented letter or a symbol, as in `&?`, works unless it clashes. A new
@@ -37,6 +40,12 @@ that letter or a new marker could go on it.
   slash at either end, an attribute or an end tag.
 - Where labels clash, as many as possible keep their familiar letter. A letter that's kept isn't
   marked down for its accent or its place in the word, with or without `--released`.
+- An avoided letter is still better than none (rule 6), and a label still gets an avoided letter
+  that it wants (rules 8 and 10).
+- Avoiding ranks below keeping markers and above saving keystrokes. So it can decide which side of
+  a clash gives way, but no more markers move to spare a label an avoided letter.
+- Avoided letters still count when the program judges how early a letter comes in its label.
+- If `--keys` or `--avoid` is given twice, the last one counts.
 - In a menu with over 250 labels and letters, the aims after the first may be mixed.
 - A key that's defined twice among the released files is refused even if it's in no menu.
 - A pinned label that's on its released letter counts as keeping it.
@@ -49,6 +58,7 @@ that letter or a new marker could go on it.
   entity, or a marker on a space, a placeholder or nothing. A lone `R&D` is read as a marker on D.
 - A key that's defined twice, or that's in a menu and in no label file, is refused. So are a key
   that's twice in one menu, two menus with one name, and a list with no menus.
-- The same files always get the same letters, and a second run changes nothing.
+- The same files always get the same letters. A second run changes nothing, so long as the released
+  files are as they were.
 - A file with no changes isn't written.
 - If a save fails, the changes that were saved before it aren't listed.
