@@ -3,7 +3,7 @@ import cli
 import file_changes { Snapshot }
 import io
 import system
-import ./preference { Keyboard }
+import ./preference { Preferences }
 import ./project { Project }
 import ./repair
 import ./report
@@ -149,7 +149,7 @@ fn run(options: Options) -> Outcome {
   }
 
   before = project.load(menu_list, sources, read_all(options.released))
-  repaired = repair.repair(before, Keyboard(options.keys))
+  repaired = repair.repair(before, Preferences(options.keys))
   after = repaired.after
   description = report.describe(before, repaired, is_saved: not options.check)
   if not options.check { save(options.files, snapshots, after.files) }

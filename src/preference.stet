@@ -5,13 +5,13 @@ import ./project { Label }
 import ./puzzle { Cost }
 
 // The letters that take one keystroke, apart from a to z and the digits.
-pub type Keyboard { extra_keys: Set<Char> }
+pub type Preferences { extra_keys: Set<Char> }
 
-pub fn Keyboard.new(keys: Str) -> Keyboard {
-  Keyboard { extra_keys: Set.of(unicode.graphemes(keys).map(letters.letter_of)) }
+pub fn Preferences.new(keys: Str) -> Preferences {
+  Preferences { extra_keys: Set.of(unicode.graphemes(keys).map(letters.letter_of)) }
 }
 
-fn Keyboard.has_key(self, letter: Char) -> Bool {
+fn Preferences.has_key(self, letter: Char) -> Bool {
   letter is 'a'..='z' | '0'..='9' or @extra_keys.has(letter)
 }
 
@@ -24,7 +24,7 @@ pub data Candidate { spot: Spot, cost: Cost }
 
 // The best spot for each letter. The one that's marked now costs nothing, and the released letter
 // isn't marked down for its accent or its place.
-pub fn candidates(label: Label, keyboard: Keyboard) -> List<Candidate> {
+pub fn candidates(label: Label, preferences: Preferences) -> List<Candidate> {
   // No letter is left out, however poor it is.
   claim every spot in letters.spots(label.wording) {
     spot.place == :symbol or any each in result { each.spot.letter == spot.letter }
@@ -52,7 +52,7 @@ pub fn candidates(label: Label, keyboard: Keyboard) -> List<Candidate> {
     }
 
     if best.get(spot.letter) is some(known) and known.cost.rank <= rank { continue }
-    needs_extra_key = not keyboard.has_key(spot.letter)
+    needs_extra_key = not preferences.has_key(spot.letter)
     cost = Cost { is_unfamiliar: true, needs_extra_key, rank: u8(rank) }
     best.put(spot.letter, Candidate { spot, cost })
   }

@@ -11,8 +11,8 @@ fn repaired_around(shared: Str, other: Str, count: Size) -> (Text, List<Text>) {
     file.add("k{at} = {other}\n")
   }
 
-  texts =
-    repair.repair(loaded(menus, [file]), Keyboard("")).after.labels.map(label => label.entry.text)
+  texts = repair.repair(loaded(menus, [file]), Preferences("")).after.labels
+    .map(label => label.entry.text)
   (texts[0], Set.of(texts[1..]).keys())
 }
 
@@ -34,8 +34,8 @@ test "one familiar letter outweighs any number of accents and words' beginnings"
     file.add("k{at} = {other}\n")
   }
 
-  texts =
-    repair.repair(loaded(menus, [file]), Keyboard("")).after.labels.map(label => label.entry.text)
+  texts = repair.repair(loaded(menus, [file]), Preferences("")).after.labels
+    .map(label => label.entry.text)
   expect texts[..2] == ["&XY", "X&Z"] and texts[4..].all(text => text == expected)
 }
 
@@ -146,8 +146,8 @@ fn repaired_marks(sketches: [Sketch], released: [Str]) -> List<Int?> {
     }
   }
 
-  saved =
-    repair.repair(loaded(menus, [file], released), Keyboard("")).after.files[0].bytes.utf8_lossy()
+  saved = repair.repair(loaded(menus, [file], released), Preferences("")).after.files[0].bytes
+    .utf8_lossy()
   var marks = List<Int?>()
   for key, line in saved.lines() {
     marks.push(line.trim_prefix("k{key} = ").char_list().find('&').map(at => Int(at)))

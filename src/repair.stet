@@ -4,7 +4,7 @@ import ./changes
 import ./label_file { Entry }
 import ./letters
 import ./marker
-import ./preference { Keyboard }
+import ./preference { Preferences }
 import ./project { Project }
 import ./puzzle { Choice, Puzzle }
 import ./rules
@@ -14,7 +14,7 @@ import ./source { Refusal, Source }
 // `is_doubtful` says that a longer search might have given one more label a shortcut.
 pub data Repair { after: Project, is_doubtful: Bool }
 
-pub fn repair(before: Project, keyboard: Keyboard) -> Repair {
+pub fn repair(before: Project, preferences: Preferences) -> Repair {
   claim fails == rules.has_clashing_pins(before)
   claim if succeeds { rules.has_no_clash(result.after) }
   claim if succeeds { rules.leaves_no_letter_free(result.after) }
@@ -27,15 +27,15 @@ pub fn repair(before: Project, keyboard: Keyboard) -> Repair {
   }
 
   refuse_clashing_pins(before)
-  given = puzzle_of(before, keyboard)
+  given = puzzle_of(before, preferences)
   answer = if before.has_release() {
-    settled_answer(before, keyboard, given)
+    settled_answer(before, preferences, given)
   } else {
     solver.solve(given)
   }
 
   // The new files are read back, so that what's checked is what will be saved.
-  after = with_letters(before, keyboard, answer.letters)
+  after = with_letters(before, preferences, answer.letters)
   if not given.accepts(after.letters()) or not changes.only_moves_markers(before, after) {
     panic("the new files follow the rules")
   }
@@ -46,10 +46,10 @@ pub fn repair(before: Project, keyboard: Keyboard) -> Repair {
 // With a release, working shortcuts may move. So in a tangle, the next run could go on from where
 // this search stopped, and find more. This does those runs now, until one changes nothing. That
 // comes, since each change gains a shortcut, or else a released letter.
-fn settled_answer(before: Project, keyboard: Keyboard, given: Puzzle) -> solver.Answer {
+fn settled_answer(before: Project, preferences: Preferences, given: Puzzle) -> solver.Answer {
   var chosen = solver.solve(given).letters
   loop {
-    next = solver.solve(puzzle_of(with_letters(before, keyboard, chosen), keyboard))
+    next = solver.solve(puzzle_of(with_letters(before, preferences, chosen), preferences))
     if next.letters == chosen { return next }
 
     // That run couldn't see today's markers, and may have freed one's letter.
@@ -78,13 +78,13 @@ spec fn is_puzzle_of(given: Project, made: Puzzle) -> Bool {
     }
 }
 
-fn puzzle_of(given: Project, keyboard: Keyboard) -> Puzzle {
+fn puzzle_of(given: Project, preferences: Preferences) -> Puzzle {
   claim is_puzzle_of(given, result)
 
   labels = given.labels.map(label => puzzle.Label {
     letter: label.letter(),
     is_pinned: label.is_pinned,
-    choices: preference.candidates(label, keyboard)
+    choices: preference.candidates(label, preferences)
       .map(each => Choice { letter: each.spot.letter, cost: each.cost }),
     wanted: label.wanted(),
   })
@@ -126,8 +126,8 @@ fn refuse_clashing_pins(given: Project) {
   if not problems.is_empty() { fail Refusal { problems } }
 }
 
-fn with_letters(before: Project, keyboard: Keyboard, answer: [Char?]) -> Project {
-  files = rewritten(before, keyboard, answer)
+fn with_letters(before: Project, preferences: Preferences, answer: [Char?]) -> Project {
+  files = rewritten(before, preferences, answer)
   project.load(before.menu_list, files, before.released_files) catch _ {
     panic("the new files can be read")
   }
@@ -135,12 +135,12 @@ fn with_letters(before: Project, keyboard: Keyboard, answer: [Char?]) -> Project
 
 // The files with their markers on the answer's letters. A label that keeps its letter isn't
 // touched.
-fn rewritten(before: Project, keyboard: Keyboard, answer: [Char?]) -> List<Source> {
+fn rewritten(before: Project, preferences: Preferences, answer: [Char?]) -> List<Source> {
   var edits = List.filled(before.files.size, List<(Entry, List<u8>)>())
   for at, label in before.labels {
     if answer[at] == label.letter() { continue }
     chosen =
-      preference.candidates(label, keyboard).first_where(each => each.spot.letter == answer[at])
+      preference.candidates(label, preferences).first_where(each => each.spot.letter == answer[at])
     edits[label.file].push((label.entry, marker.move(label.entry.text, chosen?.spot.at)))
   }
 

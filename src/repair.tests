@@ -12,7 +12,7 @@ fn repaired(labels: Str, keys: Str = "", released: Str? = none) -> Text {
   var old_file = ""
   for at, text in (released else "").split('|').list() { old_file.add("k{at} = {text}\n") }
   before = if released is none { loaded(menus, [file]) } else { loaded(menus, [file], [old_file]) }
-  repair(before, Keyboard(keys)).after.labels.map(label => label.entry.text).join("|")
+  repair(before, Preferences(keys)).after.labels.map(label => label.entry.text).join("|")
 }
 
 test "working choices stay, however poor they are" {
@@ -113,8 +113,8 @@ test "a marker never makes an HTML entity" { expect repaired("Champ;") == "Cham&
 test "an awkward label is either refused or repaired" (first: List<u8>, second: List<u8>) {
   texts = [first, second].map(pieces => pieces.map(at => awkward[Int(at) % awkward.size]).join(""))
   before = loaded("[M]\na\nb", ["a = {texts[0]}\nb = {texts[1]}"]) catch _ { return }
-  once = repair(before, Keyboard("")).after
-  expect repair(once, Keyboard("")).after.files == once.files
+  once = repair(before, Preferences("")).after
+  expect repair(once, Preferences("")).after.files == once.files
 }
 
 test "a new label doesn't take a released letter" {
@@ -162,8 +162,8 @@ fn tangle(seed: Int) -> Project {
 }
 
 fn is_settled_by_one_run(before: Project) -> Bool {
-  once = repair(before, Keyboard("")).after
-  repair(once, Keyboard("")).after.files == once.files
+  once = repair(before, Preferences("")).after
+  repair(once, Preferences("")).after.files == once.files
 }
 
 // With this seed, a second search finds what the first one missed.

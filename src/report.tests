@@ -1,10 +1,10 @@
-import ./preference { Keyboard }
+import ./preference { Preferences }
 import ./repair
 import ./samples { loaded }
 
 fn reported(menus: Str, labels: Str, is_saved: Bool = true) -> List<Text> {
   before = loaded(menus, [labels])
-  describe(before, repair.repair(before, Keyboard("")), is_saved).lines().map(line => copy line)
+  describe(before, repair.repair(before, Preferences("")), is_saved).lines().map(line => copy line)
 }
 
 test "lists each change, and counts the labels that no menu has" {
@@ -65,7 +65,7 @@ test "a real tangle cuts the search short, and the report says so" {
 
 fn reported_after(released: Str, menus: Str, labels: Str) -> List<Text> {
   before = loaded(menus, [labels], [released])
-  describe(before, repair.repair(before, Keyboard("")), true).lines().map(line => copy line)
+  describe(before, repair.repair(before, Preferences("")), true).lines().map(line => copy line)
 }
 
 test "a loss names the first menu in which another label holds the letter against this one" {
