@@ -1,14 +1,15 @@
 // Shares out letters among labels that are all visible together.
 import graph
 import ./puzzle { Choice, Cost }
+import ./wide_matching
 
-// The labels with no letter, the released letters (negated), the unfamiliar letters, those that
-// need an extra key, and the sum of the ranks. Tuples compare from the left, so no amount of a
-// later part makes up for an earlier one.
-pub type Total = (Int, Int, Int, Int, Int)
+// The labels with no letter, the released letters (negated), the unfamiliar letters, the avoided
+// ones, those that need an extra key, and the sum of the ranks. Tuples compare from the left, so no
+// amount of a later part makes up for an earlier one.
+pub type Total = (Int, Int, Int, Int, Int, Int)
 
 pub fn total(picks: [Choice?]) -> Total {
-  var missing = 0, released = 0, unfamiliar = 0, extra_keys = 0, ranks = 0
+  var missing = 0, released = 0, unfamiliar = 0, avoided = 0, extra_keys = 0, ranks = 0
   for pick in picks {
     cost = pick?.cost else {
       missing += 1
@@ -17,11 +18,12 @@ pub fn total(picks: [Choice?]) -> Total {
 
     if cost.is_released { released += 1 }
     if cost.is_unfamiliar { unfamiliar += 1 }
+    if cost.is_avoided { avoided += 1 }
     if cost.needs_extra_key { extra_keys += 1 }
     ranks += cost.rank
   }
 
-  (missing, -released, unfamiliar, extra_keys, ranks)
+  (missing, -released, unfamiliar, avoided, extra_keys, ranks)
 }
 
 const no_letter_weight = u32.max_value()
@@ -45,11 +47,32 @@ pub fn cheapest(options: [List<Choice>]) -> List<Choice?> {
     }
   }
 
-  if options.any(choices => choices.any(choice => choice.cost.is_released)) {
+  usual = if options.any(choices => choices.any(choice => choice.cost.is_released)) {
     by_flow(options, columns)
   } else {
     by_assignment(options, columns)
   }
+
+  if not options.any(choices => choices.any(choice => choice.cost.is_avoided)) { return usual }
+
+  // Neither of those has room in its weights for avoided letters. Their answer still settles ties,
+  // so that no label gets another letter than usual for nothing.
+  max_picks = min(options.size, columns.size)
+  wide_matching.cheapest(options, (label, pick) => wide_weight(pick, usual[label], max_picks))
+}
+
+// Sums of these are in the same order as their Totals, for any number of picks. Of two with one
+// Total, the one with more of the usual picks is less.
+fn wide_weight(pick: Choice?, usual: Choice?, max_picks: Size) -> i128 {
+  (missing, released, unfamiliar, avoided, extra_key, rank) = total([pick])
+  base = max_picks + 1
+  var packed: i128 = 0
+  for part in [missing, released, unfamiliar, avoided, extra_key] {
+    packed = (packed + part) * base
+  }
+
+  is_usual = pick is not none and pick == usual
+  (packed * 256 + rank) * base - (if is_usual { 1 } else { 0 })
 }
 
 fn by_assignment(options: [List<Choice>], columns: Map<Char, Size>) -> List<Choice?> {

@@ -1,3 +1,5 @@
+import random
+
 // A chain of labels, in which each prefers its own letter and can also take the next one. The label
 // in front of them has `first`, and can also take the chain's first letter, which moves them all
 // and costs it `entering`.
@@ -64,4 +66,43 @@ test "one more letter outweighs any number of released ones" {
   }
 
   expect not cheapest(options).has(none)
+}
+
+test "with avoided letters, each part outweighs all of the lesser parts in a menu of any size" {
+  avoided = Cost { is_avoided: true }
+  worst = Cost { is_unfamiliar: true, is_avoided: true, needs_extra_key: true, rank: 255 }
+  size = each(1, 249, 600)
+  expect does_chain_move(size, none, worst)
+  expect does_chain_move(size, Cost {}, worst, entering: Cost { is_released: true })
+  expect does_chain_move(size, Cost { is_unfamiliar: true }, Cost { ..worst, is_unfamiliar: false })
+  expect does_chain_move(size, avoided, Cost { needs_extra_key: true, rank: 255 })
+  expect does_chain_move(
+    size,
+    Cost { ..avoided, needs_extra_key: true },
+    Cost { rank: 255 },
+    avoided,
+  )
+}
+
+// Up to 30 labels, which each have three of 20 letters. There are few ranks, so ties are common.
+fn random_options(seed: Int) -> List<List<Choice>> {
+  var rng = random.new(seed)
+  alphabet = List.filled_by(20, at => letter(at))
+  List.filled_by(rng.below(31), _ => rng.sample(alphabet, 3).map(char => Choice {
+    letter: char,
+    cost: Cost {
+      is_released: rng.chance(0.02),
+      is_unfamiliar: rng.chance(0.7),
+      needs_extra_key: rng.chance(0.2),
+      rank: u8(rng.below(3)),
+    },
+  }))
+}
+
+test "an avoided letter that nobody needs changes no pick, even in a tie" (seed: u32) {
+  options = random_options(seed)
+  spare = Choice { letter: 'z', cost: Cost { rank: 1 } }
+  better = Choice { letter: 'a', cost: Cost {} }
+  avoided = Choice { ..spare, cost: Cost { is_avoided: true, rank: 1 } }
+  expect cheapest(options + [[better, avoided]]) == cheapest(options + [[better, spare]])
 }

@@ -5,6 +5,7 @@
 pub data Cost {
   is_released: Bool = false,    // This part is a gain, and the others are losses.
   is_unfamiliar: Bool = false,  // The marker isn't on the letter now.
+  is_avoided: Bool = false,
   needs_extra_key: Bool = false,
   rank: u8 = 0,
 }

@@ -15,7 +15,7 @@ type Layout { menus: List<Menu>, homes: List<Menu>, home_of: List<Size> }
 type Branch {
   options: List<Frozen<List<Choice>>>,
   picks: List<Choice?>,
-  cost: Total = (0, 0, 0, 0, 0),
+  cost: Total = (0, 0, 0, 0, 0, 0),
 }
 
 // The menus hold positions in `options`, and every label is in one. The problem is as hard as

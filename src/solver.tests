@@ -89,6 +89,7 @@ test "letters move in a chain of menus to make room at its end" {
 fn weight(cost: Cost) -> Int {
   (if cost.is_released { 0 } else { 1 << 35 })
     + (if cost.is_unfamiliar { 1 << 30 } else { 0 })
+    + (if cost.is_avoided { 1 << 25 } else { 0 })
     + (if cost.needs_extra_key { 1 << 20 } else { 0 })
     + Int(cost.rank)
 }
