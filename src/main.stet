@@ -15,6 +15,7 @@ data Options {
   menus: cli.File,           // the list of which labels appear together
   check: Bool,               // report what would change, and save nothing
   keys: Text = "",           // letters beyond a to z that have their own key, such as éèàç
+  avoid: Text = "",          // letters that get a new marker only as a last resort, such as ijlgpqy
   released: List<cli.File>,  // a label file of the last release, whose letters are kept
   files: Files,
 }
@@ -24,6 +25,7 @@ type Files = List<cli.File> where it.size > 0, "name at least one label file"
 Options is cli.Cli {
   menus as "--menus FILE",
   keys as "--keys LETTERS",
+  avoid as "--avoid LETTERS",
   released as "--released FILE",
   files as "LABELS"
 }
@@ -149,7 +151,7 @@ fn run(options: Options) -> Outcome {
   }
 
   before = project.load(menu_list, sources, read_all(options.released))
-  repaired = repair.repair(before, Preferences(options.keys))
+  repaired = repair.repair(before, Preferences(options.keys, options.avoid))
   after = repaired.after
   description = report.describe(before, repaired, is_saved: not options.check)
   if not options.check { save(options.files, snapshots, after.files) }

@@ -353,6 +353,115 @@ test "a released file is only saved if it's a label file too" with scenarios {
   })
 }
 
+test "--avoid steers new markers, and leaves the translator's alone" with scenarios {
+  with_tool(() => {
+    write_file("menus", "[Cotation]\ndim.mark\ndim.update\ndim.line\ndim.radius\n")
+    labels = """
+      dim.mark = &Marque centrale
+      dim.update = Mettre à jour
+      dim.line = Ligne
+      dim.radius = Ra&yon
+
+      """
+    write_file("fr", labels)
+    stdout = """
+      fr:2: dim.update: Mettre à jour -> M&ettre à jour
+      fr:3: dim.line: Ligne -> Lig&ne
+      4 labels in 1 menu: 2 changed, 0 without a shortcut.
+
+      """
+    expect run_command("--avoid ijlgpqy --menus menus fr") == CommandResult { stdout }
+    expect read_file("fr") == labels.replace("Mettre", "M&ettre").replace("Ligne", "Lig&ne")
+    expect run_command("--check --avoid ijlgpqy --menus menus fr")
+      == CommandResult { stdout: "4 labels in 1 menu: 0 to change, 0 without a shortcut.\n" }
+  })
+}
+
+test "in a clash on an avoided letter, one label still keeps it" with scenarios {
+  with_tool(() => {
+    write_file("menus", "[Dessin]\ndraw.point\ndraw.plane\n")
+    labels = "draw.point = &Point\ndraw.plane = &Plan\n"
+    write_file("fr", labels)
+    stdout = """
+      fr:1: draw.point: &Point -> P&oint
+      2 labels in 1 menu: 1 to change, 0 without a shortcut.
+
+      """
+    expect run_command("--check --avoid 'I, J, L, G, P, Q, Y' --menus menus fr")
+      == CommandResult { exit_code: 1, stdout }
+    expect read_file("fr") == labels
+  })
+}
+
+test "an accented letter is better than an avoided one" with scenarios {
+  with_tool(() => {
+    write_file("menus", "[Vue]\nview.name\nview.edit\nview.aligned\nview.grid pinned\n")
+    write_file(
+      "fr",
+      "view.name = &Nom\nview.edit = &Effacer\nview.aligned = Lignée\nview.grid = &Grille\n",
+    )
+    stdout = """
+      fr:3: view.aligned: Lignée -> Lign&ée
+      4 labels in 1 menu: 1 changed, 0 without a shortcut.
+
+      """
+    expect run_command("--avoid ijlgpqy --menus menus fr") == CommandResult { stdout }
+  })
+}
+
+test "a digit can be avoided, and so can a letter of --keys" with scenarios {
+  with_tool(() => {
+    write_file("menus", "[Outils]\na\nb\nc\n")
+    write_file("fr", "a = Échelle\nb = Effacer\nc = 3D\n")
+    stdout = """
+      fr:1: a: Échelle -> É&chelle
+      fr:2: b: Effacer -> &Effacer
+      fr:3: c: 3D -> 3&D
+      3 labels in 1 menu: 3 changed, 0 without a shortcut.
+
+      """
+    expect run_command("--keys éèàç --avoid É3 --menus menus fr") == CommandResult { stdout }
+  })
+}
+
+test "letters are avoided around released ones, and in a shared label" with scenarios {
+  with_tool(() => {
+    write_file(
+      "menus",
+      "[Fichier]\nfile.export\nfile.save\nfile.xref\ncommon.print\n[Tracer]\nplot.scale\ncommon.print\n",
+    )
+    labels = """
+      file.export = &Exporter
+      file.save = &Enregistrer
+      file.xref = &Xréf
+      common.print = Imprimer
+      plot.scale = &Marges
+
+      """
+    write_file("fr", labels)
+    write_file("old", "file.save = &Enregistrer\nfile.xref = &Xréf\nplot.scale = &Marges\n")
+    stdout = """
+      fr:1: file.export: &Exporter -> Exp&orter
+      fr:4: common.print: Imprimer -> Imp&rimer
+      5 labels in 2 menus: 2 changed, 0 without a shortcut.
+      Released letters: 3 kept, 0 lost.
+
+      """
+    expect run_command("--avoid ijlgpqy --released old --menus menus fr")
+      == CommandResult { stdout }
+  })
+}
+
+test "a list with no letters avoids nothing, and of two lists the last one counts" with scenarios {
+  with_tool(() => {
+    write_file("menus", "[Dessin]\na\n")
+    write_file("fr", "a = Ligne\n")
+    (list, marked) = each(("''", "&Ligne"), ("', &?'", "&Ligne"), ("i --avoid l", "L&igne"))
+    stdout = "fr:1: a: Ligne -> {marked}\n1 label in 1 menu: 1 changed, 0 without a shortcut.\n"
+    expect run_command("--avoid {list} --menus menus fr") == CommandResult { stdout }
+  })
+}
+
 // Generated labels are made of a few pieces, so that they often clash. `letter` is the shortcut
 // that a piece gives if it's marked.
 table Piece     | text: Str  | letter: Char? {

@@ -4,12 +4,16 @@ import ./letters { Spot }
 import ./project { Label }
 import ./puzzle { Cost }
 
-// The letters that take one keystroke, apart from a to z and the digits.
-pub type Preferences { extra_keys: Set<Char> }
-
-pub fn Preferences.new(keys: Str) -> Preferences {
-  Preferences { extra_keys: Set.of(unicode.graphemes(keys).map(letters.letter_of)) }
+pub type Preferences {
+  extra_keys: Set<Char>,            // these take one keystroke, as a to z and the digits do
+  pub readonly avoided: Set<Char>,  // a new marker only goes on these as a last resort
 }
+
+pub fn Preferences.new(keys: Str, avoid: Str = "") -> Preferences {
+  Preferences { extra_keys: letters_in(keys), avoided: letters_in(avoid) }
+}
+
+fn letters_in(list: Str) -> Set<Char> { Set.of(unicode.graphemes(list).map(letters.letter_of)) }
 
 fn Preferences.has_key(self, letter: Char) -> Bool {
   letter is 'a'..='z' | '0'..='9' or @extra_keys.has(letter)
@@ -23,7 +27,7 @@ const last_rank = 15  // Of two spots of a kind, the earlier is better, up to th
 pub data Candidate { spot: Spot, cost: Cost }
 
 // The best spot for each letter. The one that's marked now costs nothing, and the released letter
-// isn't marked down for its accent or its place.
+// isn't marked down for its accent, its place or being avoided.
 pub fn candidates(label: Label, preferences: Preferences) -> List<Candidate> {
   // No letter is left out, however poor it is.
   claim every spot in letters.spots(label.wording) {
@@ -52,8 +56,9 @@ pub fn candidates(label: Label, preferences: Preferences) -> List<Candidate> {
     }
 
     if best.get(spot.letter) is some(known) and known.cost.rank <= rank { continue }
+    is_avoided = preferences.avoided.has(spot.letter)
     needs_extra_key = not preferences.has_key(spot.letter)
-    cost = Cost { is_unfamiliar: true, needs_extra_key, rank: u8(rank) }
+    cost = Cost { is_unfamiliar: true, is_avoided, needs_extra_key, rank: u8(rank) }
     best.put(spot.letter, Candidate { spot, cost })
   }
 

@@ -2,7 +2,7 @@ import random
 import ./samples { loaded }
 
 // Repairs one menu, whose labels are given with a | between them. A label that ends in ! is pinned.
-fn repaired(labels: Str, keys: Str = "", released: Str? = none) -> Text {
+fn repaired(labels: Str, keys: Str = "", released: Str? = none, avoid: Str = "") -> Text {
   var menus = "[M]\n", file = ""
   for at, text in labels.split('|').list() {
     menus.add("k{at} {if text.ends_with("!") { "pinned" } else { "" }}\n")
@@ -12,7 +12,7 @@ fn repaired(labels: Str, keys: Str = "", released: Str? = none) -> Text {
   var old_file = ""
   for at, text in (released else "").split('|').list() { old_file.add("k{at} = {text}\n") }
   before = if released is none { loaded(menus, [file]) } else { loaded(menus, [file], [old_file]) }
-  repair(before, Preferences(keys)).after.labels.map(label => label.entry.text).join("|")
+  repair(before, Preferences(keys, avoid)).after.labels.map(label => label.entry.text).join("|")
 }
 
 test "working choices stay, however poor they are" {
@@ -139,6 +139,37 @@ test "a released letter isn't marked down for its place" {
 
 test "a letter that two labels want goes to a third that has no other" {
   expect repaired("&Arc|&Axe|A", released: "&Arc|&Axe") == "A&rc|A&xe|&A"
+}
+
+test "avoided letters are compared as shortcuts are, whatever stands between them" {
+  expect repaired("Été", keys: "é", avoid: each("é", "É", "E\u{301}")) == "É&té"
+  expect repaired("E\u{301}te", keys: "é", avoid: "é") == "E\u{301}&te"
+  expect repaired("Été", keys: "é", avoid: "e") == "&Été"
+  expect repaired("Effacer", avoid: each("é", "e\u{301}")) == "&Effacer"
+  expect repaired("Ligne", avoid: each("l-İ", "%l $i", `{l}\i`, "l\ti\r\n")) == "Li&gne"
+}
+
+test "an avoided letter is better than none, and among those the choice is as usual" {
+  expect repaired("Pli", avoid: "ilp") == "&Pli"
+  expect repaired("&Nom|&Effacer|Ligne", avoid: "gil") == "&Nom|&Effacer|&Ligne"
+  expect repaired("Al|A", avoid: "l") == "A&l|&A"
+  expect repaired("Él", avoid: "él") == "É&l" and repaired("Él", keys: "é", avoid: "él") == "&Él"
+}
+
+test "a new marker makes room for a label that would get an avoided letter, but an old one doesn't" {
+  expect repaired("Arc|Ail", avoid: "il") == "A&rc|&Ail"
+  expect repaired("&Arc|Ail", avoid: "il") == "&Arc|A&il"
+  expect repaired("&Arc|Ail", released: "", avoid: "il") == "&Arc|A&il"
+}
+
+test "in a clash, the label that has only avoided letters to move to stays" {
+  expect repaired("&A Pli|&Alias") == "A &Pli|&Alias"
+  expect repaired("&A Pli|&Alias", avoid: "ilp") == "&A Pli|Alia&s"
+}
+
+test "a label gets its released letter even if that's avoided, or another wants it too" {
+  expect repaired(each("Ligne", "Lig&ne", "&Ligne"), released: "&Ligne", avoid: "l") == "&Ligne"
+  expect repaired("Ligne|Largeur", released: "&L|&L", avoid: "gil") == "&Ligne|L&argeur"
 }
 
 // Each of 60 menus has five labels of its own, and three from a pool that they all draw on. A label

@@ -46,3 +46,4 @@ grep -q 'no such file or folder' err
 
 expect_exit 0 "$PROGRAM" --help
 grep -q usage out
+grep -q -e '--avoid LETTERS' out
