@@ -40,20 +40,18 @@ fn weight(cost: Cost, max_picks: Size) -> u32 {
 
 // The cheapest way to pick at most one choice from each list, with no letter picked twice.
 pub fn cheapest(options: [List<Choice>]) -> List<Choice?> {
-  var columns = Map<Char, Size>()
+  var columns = Map<Char, Size>(), has_released = false, has_avoided = false
   for choices in options {
     for choice in choices {
       if not columns.has(choice.letter) { columns.put(choice.letter, columns.size) }
+      if choice.cost.is_released { has_released = true }
+      if choice.cost.is_avoided { has_avoided = true }
     }
   }
 
-  usual = if options.any(choices => choices.any(choice => choice.cost.is_released)) {
-    by_flow(options, columns)
-  } else {
-    by_assignment(options, columns)
-  }
+  usual = if has_released { by_flow(options, columns) } else { by_assignment(options, columns) }
 
-  if not options.any(choices => choices.any(choice => choice.cost.is_avoided)) { return usual }
+  if not has_avoided { return usual }
 
   // Neither of those has room in its weights for avoided letters. Their answer still settles ties,
   // so that no label gets another letter than usual for nothing.
