@@ -10,10 +10,14 @@ pub type Preferences {
 }
 
 pub fn Preferences.new(keys: Str, avoid: Str = "") -> Preferences {
-  Preferences { extra_keys: letters_in(keys), avoided: letters_in(avoid) }
+  avoided =
+    letters_in(avoid).filter(letter => unicode.is_letter(letter) or unicode.is_digit(letter))
+  Preferences { extra_keys: Set.of(letters_in(keys)), avoided: Set.of(avoided) }
 }
 
-fn letters_in(list: Str) -> Set<Char> { Set.of(unicode.graphemes(list).map(letters.letter_of)) }
+pub fn Preferences.avoiding_nothing(self) -> Preferences { Preferences { ..self, avoided: Set() } }
+
+fn letters_in(list: Str) -> List<Char> { unicode.graphemes(list).map(letters.letter_of) }
 
 fn Preferences.has_key(self, letter: Char) -> Bool {
   letter is 'a'..='z' | '0'..='9' or @extra_keys.has(letter)

@@ -28,11 +28,7 @@ pub fn repair(before: Project, preferences: Preferences) -> Repair {
 
   refuse_clashing_pins(before)
   given = puzzle_of(before, preferences)
-  answer = if before.has_release() {
-    settled_answer(before, preferences, given)
-  } else {
-    solver.solve(given)
-  }
+  answer = find_answer(before, preferences, given)
 
   // The new files are read back, so that what's checked is what will be saved.
   after = with_letters(before, preferences, answer.letters)
@@ -43,11 +39,32 @@ pub fn repair(before: Project, preferences: Preferences) -> Repair {
   Repair { after, is_doubtful: answer.is_doubtful }
 }
 
+fn find_answer(before: Project, preferences: Preferences, given: Puzzle) -> solver.Answer {
+  found = if preferences.avoided.is_empty() {
+    solver.solve(given)
+  } else {
+    // A search that's cut short can end anywhere. Starting from the usual answer, it can't give up
+    // an earlier aim, such as a label's shortcut, for the sake of avoiding.
+    usual = preferences.avoiding_nothing()
+    solver.solve_from(given, find_answer(before, usual, puzzle_of(before, usual)).letters)
+  }
+
+  if before.has_release() {
+    settled_answer(before, preferences, given, found.letters)
+  } else {
+    found
+  }
+}
+
 // With a release, working shortcuts may move. So in a tangle, the next run could go on from where
 // this search stopped, and find more. This does those runs now, until one changes nothing. That
 // comes, since each change gains a shortcut, or else a released letter.
-fn settled_answer(before: Project, preferences: Preferences, given: Puzzle) -> solver.Answer {
-  var chosen = solver.solve(given).letters
+fn settled_answer(
+  before: Project,
+  preferences: Preferences,
+  given: Puzzle,
+  take chosen: List<Char?>,
+) -> solver.Answer {
   loop {
     next = solver.solve(puzzle_of(with_letters(before, preferences, chosen), preferences))
     if next.letters == chosen { return next }

@@ -174,7 +174,7 @@ test "a label gets its released letter even if that's avoided, or another wants 
 
 // Each of 60 menus has five labels of its own, and three from a pool that they all draw on. A label
 // has three of ten letters, and one in four was in the last release.
-fn tangle(seed: Int) -> Project {
+fn tangle(seed: Int, has_release: Bool = true) -> Project {
   var rng = random.new(seed), menus = "", file = "", released = ""
   pool = List.filled_by(30, at => at)
   count = pool.size + 60 * 5
@@ -189,7 +189,7 @@ fn tangle(seed: Int) -> Project {
     for key in rng.sample(pool, 3) + List.filled_by(5, at => first + at) { menus.add("k{key}\n") }
   }
 
-  loaded(menus, [file], [released])
+  if has_release { loaded(menus, [file], [released]) } else { loaded(menus, [file]) }
 }
 
 fn is_settled_by_one_run(before: Project) -> Bool {
@@ -206,4 +206,33 @@ test "a second run changes nothing in a large tangle with a release" {
 test "nor does it in any other tangle" (seed: u32) {
   set_time_limit(120s)
   expect is_settled_by_one_run(tangle(seed))
+}
+
+// The labels that end with no letter, without their released one, and with a new one.
+fn losses(before: Project, after: Project) -> (Int, Int, Int) {
+  var moved = 0
+  for at, label in after.labels {
+    if label.letter() is some(letter) and before.labels[at].letter() != letter { moved += 1 }
+  }
+
+  lost = after.labels.count(label => label.released is some(letter) and label.letter() != letter)
+  (after.labels.count(label => label.letter() is none), lost, moved)
+}
+
+// With these seeds, a search that avoids from the start finds a shortcut less, or moves more
+// markers.
+test "in a large tangle, avoiding costs no earlier aim, and a second run changes nothing" {
+  set_time_limit(120s)
+  before = each(tangle(17, has_release: false), tangle(12))
+  avoiding = Preferences("", avoid: "gij")
+  once = repair(before, avoiding).after
+  expect losses(before, once) <= losses(before, repair(before, Preferences("")).after)
+  expect repair(once, avoiding).after.files == once.files
+}
+
+test "a list of commas and spaces doesn't even lengthen the search" {
+  set_time_limit(120s)
+  before = tangle(17, has_release: false)
+  expect repair(before, Preferences("", avoid: ", ")).after.files
+    == repair(before, Preferences("")).after.files
 }

@@ -18,10 +18,14 @@ const chain_effort = 200_000
 const round_effort = 20_000_000
 
 pub fn solve(given: Puzzle) -> Answer {
-  var state = Board.new(given), unsettled = List<Size>()
-
   // With a release, working shortcuts are open too. Starting from them, one only moves for a gain.
-  if given.has_release { state.start_from(given.letters()) }
+  solve_from(given, if given.has_release { given.letters() } else { [] })
+}
+
+// The open labels start with these letters, which only change for a cheaper answer.
+pub fn solve_from(given: Puzzle, start: [Char?]) -> Answer {
+  var state = Board.new(given), unsettled = List<Size>()
+  state.start_from(start)
   match_menus(edit state)
 
   // Groups have no menu in common, so each is searched by itself.
