@@ -572,10 +572,28 @@ fn check_release(sketches: [Sketch], before: [Char?], after: [Char?], stdout: St
   expect stdout.ends_with("\nReleased letters: {kept} kept, {lost} lost.\n")
 }
 
+fn check_avoided(
+  sketches: [Sketch],
+  before: [Char?],
+  after: [Char?],
+  has_release: Bool,
+  avoided: Char,
+) {
+  for key, sketch in sketches {
+    is_wanted = has_release and sketch.wanted() == avoided
+    if after[key] != avoided or before[key] == avoided or is_wanted { continue }
+    for letter in sketch.pieces.filter_map(piece => piece.letter) {
+      expect letter == avoided or is_taken(sketches, after, key, letter)
+    }
+  }
+}
+
 test "the saved file follows every rule, judged without the program's own code" (sketches: Sketches)
     with scenarios {
   has_release = each(false, true)
-  command = if has_release { "--menus menus --released old main" } else { "--menus menus main" }
+  avoids_a = each(false, true)
+  var command = if has_release { "--menus menus --released old main" } else { "--menus menus main" }
+  if avoids_a { command.add(" --avoid A") }
   var list = "", original = "", released = "", before = List<Char?>(), pins = List<Char?>()
   for menu in 0..3 {
     list.add("[M{menu}]\n")
@@ -638,6 +656,7 @@ test "the saved file follows every rule, judged without the program's own code" 
     }
 
     expect outcome.exit_code == exit_code
+    if avoids_a { check_avoided(sketches, before, after, has_release, 'a') }
     if has_release { check_release(sketches, before, after, outcome.stdout) }
     expect run_command(command).stdout.contains(": 0 changed") and read_file("main") == saved
   })

@@ -90,10 +90,10 @@ fn clashes_with_any(sketches: [Sketch], marks: [Int?], label: Int) -> Bool {
 }
 
 // How far some markers fall short of each aim, in the aims' order. The last aim has two parts.
-type Shortfall = (Int, Int, Int, Int, Int, Int)
+type Shortfall = (Int, Int, Int, Int, Int, Int, Int)
 
-fn shortfall(sketches: [Sketch], marks: [Int?]) -> Shortfall {
-  var missing = 0, lost = 0, unfamiliar = 0, accented = 0, inside = 0, lateness = 0
+fn shortfall(sketches: [Sketch], avoid: Str, marks: [Int?]) -> Shortfall {
+  var missing = 0, lost = 0, unfamiliar = 0, avoided = 0, accented = 0, inside = 0, lateness = 0
   for label, sketch in sketches {
     if sketch.released() is some(letter) and sketch.letter(marks[label]) != letter { lost += 1 }
     at = marks[label] else {
@@ -106,19 +106,20 @@ fn shortfall(sketches: [Sketch], marks: [Int?]) -> Shortfall {
     is_start = unicode.is_upper(chars[at])
     unfamiliar += 1
     if sketch.letter(at) == sketch.released() { continue }
+    if avoid.chars.any(char => char == sketch.letter(at)) { avoided += 1 }
     if sketch.letter(at) == 'é' { accented += 1 }
     if not is_start { inside += 1 }
     lateness += chars[..at].count(char => char != ' ' and unicode.is_upper(char) == is_start)
   }
 
-  (missing, lost, unfamiliar, accented, inside, lateness)
+  (missing, lost, unfamiliar, avoided, accented, inside, lateness)
 }
 
 // Tries every way to mark the rest of the labels.
-fn least_shortfall(sketches: [Sketch], has_release: Bool, marks: [Int?]) -> Shortfall? {
+fn least_shortfall(sketches: [Sketch], avoid: Str, has_release: Bool, marks: [Int?]) -> Shortfall? {
   label = marks.size
   if label > 0 and clashes_with_any(sketches, marks, label - 1) { return none }
-  if label == sketches.size { return shortfall(sketches, marks) }
+  if label == sketches.size { return shortfall(sketches, avoid, marks) }
   before = sketches.map(sketch => sketch.marked())
   var ways: List<Int?> = [before[label]]
   if has_release or before[label] is none or clashes_with_any(sketches, before, label) {
@@ -133,10 +134,10 @@ fn least_shortfall(sketches: [Sketch], has_release: Bool, marks: [Int?]) -> Shor
     ways.retain(way => sketches[label].letter(way) == sketches[label].released())
   }
 
-  ways.filter_map(way => least_shortfall(sketches, has_release, marks + [way])).min()
+  ways.filter_map(way => least_shortfall(sketches, avoid, has_release, marks + [way])).min()
 }
 
-fn repaired_marks(sketches: [Sketch], released: [Str]) -> List<Int?> {
+fn repaired_marks(sketches: [Sketch], avoid: Str, released: [Str]) -> List<Int?> {
   var menus = "", file = ""
   for key, sketch in sketches { file.add("k{key} = {sketch.text(sketch.marked())}\n") }
   for menu in 0..3 {
@@ -146,8 +147,10 @@ fn repaired_marks(sketches: [Sketch], released: [Str]) -> List<Int?> {
     }
   }
 
-  saved = repair.repair(loaded(menus, [file], released), Preferences("")).after.files[0].bytes
-    .utf8_lossy()
+  saved = repair.repair(
+    loaded(menus, [file], released),
+    Preferences("", avoid),
+  ).after.files[0].bytes.utf8_lossy()
   var marks = List<Int?>()
   for key, line in saved.lines() {
     marks.push(line.trim_prefix("k{key} = ").char_list().find('&').map(at => Int(at)))
@@ -158,17 +161,20 @@ fn repaired_marks(sketches: [Sketch], released: [Str]) -> List<Int?> {
 
 test "no other markers would meet the aims better, in their order" (drawn: Sketches) {
   set_time_limit(120s)
+  avoid = each("", "rt", "aé")
   sketches = drawn.map(sketch => Sketch { ..sketch, shipped: none })
-  expect shortfall(sketches, repaired_marks(sketches, [])) == least_shortfall(sketches, false, [])
+  expect shortfall(sketches, avoid, repaired_marks(sketches, avoid, []))
+    == least_shortfall(sketches, avoid, false, [])
 }
 
 test "nor would any others after a release" (sketches: Sketches) {
   set_time_limit(120s)
+  avoid = each("", "rt", "aé")
   var released = ""
   for key, sketch in sketches {
     if sketch.released() is some(letter) { released.add("k{key} = &{letter}\n") }
   }
 
-  marks = repaired_marks(sketches, [released])
-  expect shortfall(sketches, marks) == least_shortfall(sketches, true, [])
+  marks = repaired_marks(sketches, avoid, [released])
+  expect shortfall(sketches, avoid, marks) == least_shortfall(sketches, avoid, true, [])
 }

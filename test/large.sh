@@ -31,6 +31,20 @@ check_labels() {
 }
 check_labels labels
 
+# A new marker is only on an avoided letter if the label's others are all taken.
+cp original steered
+"$PROGRAM" --avoid ijlgpqy --menus menus steered > out
+awk 'FILENAME == "steered" { letter[$1] = substr($0, index($0, "&") + 1, 1) }
+  FILENAME == "menus" && /^\[/ { menu = $1; next }
+  FILENAME == "menus" { used[menu] = used[menu] letter[$1]; homes[$1 ":"] = homes[$1 ":"] " " menu }
+  FILENAME == "out" && /-> .*&[ijlgpqy]/ {
+    taken = ""
+    for (at = split(homes[$2], names); at > 0; at--) taken = taken used[names[at]]
+    if ($0 !~ "-> [ &ijlgpqy" taken "]*$") { print "a letter is free: " $0; exit 1 }
+  }' steered menus out
+"$PROGRAM" --check --avoid ijlgpqy --menus menus steered > out
+check_labels steered
+
 # Six labels in seven were released like that, and then the translators put their markers back.
 awk 'NR % 7' labels > released
 cp original next
@@ -47,6 +61,13 @@ code=0
 test "$code" = 1
 grep -q '^\[All\] is crowded' out
 test "$(grep -c '&' labels)" = "$(cut -d = -f 2 expected | fold -w 1 | grep '[a-z]' | sort -u | wc -l | tr -d ' ')"
+
+# The avoided letters are all used then too.
+cp original steered
+code=0
+"$PROGRAM" --avoid ijlgpqy --menus menus steered > out || code=$?
+test "$code" = 1
+test "$(grep -c '&' steered)" = "$(grep -c '&' labels)"
 
 # Every released letter is contested there, and one of the labels that want it keeps it.
 code=0
