@@ -101,7 +101,7 @@ pub fn clashing(menus: [Menu], letters: [Char?]) -> Set<Size> {
 }
 
 // Pairs each label that `is_asked` about with the letters that others have around it.
-fn blocked(menus: [Menu], letters: [Char?], is_asked: [Bool]) -> Set<(Size, Char)> {
+pub fn blocked(menus: [Menu], letters: [Char?], is_asked: [Bool]) -> Set<(Size, Char)> {
   claim every label: Size, letter: Char {
     if result.has((label, letter)) { is_taken(menus, letters, label, letter) }
   }

@@ -21,6 +21,10 @@ pub fn repair(before: Project, preferences: Preferences) -> Repair {
   claim if succeeds { rules.keeps_wording(before, result.after) }
   claim if succeeds { rules.keeps_shortcuts(before, result.after) }
   claim if succeeds { rules.keeps_files(before, result.after) }
+  claim if succeeds {
+    rules.avoids_letters(before, result.after, preferences.avoided)
+  }
+
   claim if succeeds and not before.released_files.is_empty() {
     rules.keeps_released(before, result.after)
       and rules.gives_up_no_free_letter(before, result.after)
@@ -32,7 +36,9 @@ pub fn repair(before: Project, preferences: Preferences) -> Repair {
 
   // The new files are read back, so that what's checked is what will be saved.
   after = with_letters(before, preferences, answer.letters)
-  if not given.accepts(after.letters()) or not changes.only_moves_markers(before, after) {
+  if not given.accepts(after.letters())
+      or not changes.only_moves_markers(before, after)
+      or not preference.avoids_letters(before, after, preferences.avoided) {
     panic("the new files follow the rules")
   }
 

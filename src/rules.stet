@@ -98,6 +98,23 @@ pub spec fn gives_up_no_free_letter(before: Project, after: Project) -> Bool {
   }
 }
 
+// Unless its marker was there already or it wants the letter, a label only ends on an avoided
+// letter if all of its others are avoided too, or are taken.
+pub spec fn avoids_letters(before: Project, after: Project, avoided: Set<Char>) -> Bool {
+  every at, was in before.labels {
+    if after.labels.get(at)?.marked?.letter is some(now)
+        and avoided.has(now)
+        and was.marked?.letter != now
+        and not wants(was, now) {
+      if letters.spots(was.wording) returns spots {
+        every spot in spots {
+          spot.place == :symbol or avoided.has(spot.letter) or is_taken(after, at, spot.letter)
+        }
+      }
+    }
+  }
+}
+
 // It's pinned, or is on a released letter that isn't contested. With no release, any shortcut that
 // works stays.
 pub spec fn must_stay(given: Project, at: Int) -> Bool {
