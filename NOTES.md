@@ -40,10 +40,8 @@ A label's letter is *the program's choice* unless its marker was already on it, 
   slash at either end, an attribute or an end tag.
 - Where labels clash, as many as possible keep their familiar letter. A letter that's kept isn't
   marked down for its accent or its place in the word, with or without `--released`.
-- An avoided letter is still better than none (rule 6), and a label still gets an avoided letter
-  that it wants (rules 8 and 10).
-- Avoiding ranks below keeping markers and above saving keystrokes. So it can decide which side of
-  a clash gives way, but no more markers move to spare a label an avoided letter.
+- `--avoid` can decide which side of a clash gives way, and which label of a crowded menu goes
+  without. But even in a tangle, it gives up none of the aims that come before it.
 - Avoided letters still count when the program judges how early a letter comes in its label.
 - If `--keys` or `--avoid` is given twice, the last one counts.
 - In a menu with over 250 labels and letters, the aims after the first may be mixed.

@@ -17,7 +17,8 @@ That prints:
 
 Without `--check`, it saves those changes in the label files. Name all the files of one language,
 and run it again for each other language. If the keyboard has keys for some letters beyond a to z,
-list them, as in `--keys éèàç`.
+list them, as in `--keys éèàç`. To keep new markers off letters that hide the underline, add
+`--avoid ijlgpqy`.
 
 | Exit code | Meaning |
 |-|-|
@@ -51,8 +52,9 @@ labels it aims, in this order, to:
 
 1. give as many as possible a letter;
 2. let one side of each clash keep its familiar letter;
-3. avoid accented letters, and others that need extra keystrokes;
-4. use the beginning of a word, and the earlier the better.
+3. keep new markers off the letters of `--avoid`;
+4. avoid accented letters, and others that need extra keystrokes;
+5. use the beginning of a word, and the earlier the better.
 
 One label's gain under an earlier aim outweighs any number of gains under later ones. So a shared
 label keeps its only letter even if a thousand others have to move for it.
@@ -65,10 +67,27 @@ For a label that gets no shortcut, the report names the label that has each of i
 it, or take the marker off one of those, and run the command again. With `--released`, only
 rewording helps, or pinning one of those on another letter.
 
+## Avoiding letters that hide the underline
+
+An underline is hard to see under a narrow letter, or one with a tail. With `--avoid ijlgpqy`, a new
+marker passes over those for the label's other letters, even at the start of a word, and even if
+that means an accented letter. `Ligne` becomes `Lig&ne`, and not `&Ligne`.
+
+- A label still gets an avoided letter if it has no other that's free, or if that's its released
+  letter (see below).
+- A marker that's already on one isn't moved for that, and in a clash it counts like any other.
+- Case and encoding don't matter, and avoiding e doesn't avoid é. Digits may be listed. Other
+  characters, such as commas and spaces, have no effect.
+- A letter that's also in `--keys` is avoided.
+
+A large tangle of menus takes about three times as long with `--avoid`.
+
 ## Keeping the letters of the last release
 
 Give `--released FILE` once for each label file that you last shipped. Those files are only read,
-unless they're also named as label files.
+unless they're also named as label files. That's allowed, but saving such a file changes what the
+next run takes as released, and a second run is only sure to change nothing if the released files
+are still as they were. So keep separate copies of them.
 
     tmp/shortcuts --check --menus example/menus.txt --released example/released.labels example/fr.labels
 
@@ -80,10 +99,11 @@ pinned on that letter or wants it too.
 Every other unpinned label may move, even if its shortcut works. The aims are then to:
 
 1. give as many as possible a letter;
-2. keep the most released letters, whatever their accents and places;
+2. keep the most released letters, even if they're accented, avoided or inside a word;
 3. keep the most of today's markers;
-4. avoid extra keystrokes;
-5. use the beginning of a word.
+4. keep new markers off the letters of `--avoid`;
+5. avoid extra keystrokes;
+6. use the beginning of a word.
 
 The report names each label that ends without its released letter, and its last line counts them. A
 lost letter doesn't change the exit code.
@@ -123,6 +143,8 @@ breach through. If it fails, that's a bug, and the program stops with code 101 a
   a letter that stays free, except for its released one.
 - No label goes without a shortcut while a letter or a digit that it could mark is free, unless it's
   pinned.
+- A marker only moves to an avoided letter, or is added on one, if the label wants it as its
+  released letter, or has no free letter or digit that isn't avoided.
 - Every line of every file is the same, byte for byte, except for the markers of labels that may
   move. That covers wording, comments, spacing, line endings and labels that are in no menu.
 
@@ -130,12 +152,14 @@ breach through. If it fails, that's a bug, and the program stops with code 101 a
 - What all of the above relies on: parsing the files' lines and finding each key's text and
   released letter, telling which characters can be marked, and which letters are the same in another
   case. That last is tried on every character that has a case.
+- Reading the lists of `--avoid` and `--keys`, and that `--avoid` never leaves more labels without
+  a shortcut.
 - That no marker goes inside a placeholder, an escape or a tag, where it would spoil the wording. The
   check above doesn't see that, and only the notations in NOTES.md are recognized.
 - That the search finds an answer that passes the check, and that nothing else crashes.
 - That the aims are kept in order, and in small cases met as well as they can be. In one menu
   with over 250 labels and as many different letters, the aims after the first may be mixed.
-- That a second run changes nothing.
+- That a second run changes nothing, if the released files are as they were.
 - The rest of the report: the changes, who has each letter, why a released one was lost, the crowded
   menus and the counts.
 - Saving during a crash, an edit or a second run. Each file is replaced whole, but a crash can come
