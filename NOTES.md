@@ -41,7 +41,7 @@ A label's letter is *the program's choice* unless its marker was already on it, 
 - Where labels clash, as many as possible keep their familiar letter. A letter that's kept isn't
   marked down for its accent or its place in the word, with or without `--released`.
 - `--avoid` can decide which side of a clash gives way, and which label of a crowded menu goes
-  without. But even in a tangle, it gives up none of the aims that come before it.
+  without. But even in a tangle, no earlier aim is given up for its sake.
 - Avoided letters still count when the program judges how early a letter comes in its label.
 - If `--keys` or `--avoid` is given twice, the last one counts.
 - In a menu with over 250 labels and letters, the aims after the first may be mixed.

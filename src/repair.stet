@@ -46,20 +46,16 @@ pub fn repair(before: Project, preferences: Preferences) -> Repair {
 }
 
 fn find_answer(before: Project, preferences: Preferences, given: Puzzle) -> solver.Answer {
-  found = if preferences.avoided.is_empty() {
-    solver.solve(given)
-  } else {
-    // A search that's cut short can end anywhere. Starting from the usual answer, it can't give up
-    // an earlier aim, such as a label's shortcut, for the sake of avoiding.
-    usual = preferences.avoiding_nothing()
-    solver.solve_from(given, find_answer(before, usual, puzzle_of(before, usual)).letters)
+  if preferences.avoided.is_empty() {
+    return settled_answer(before, preferences, given, solver.solve(given))
   }
 
-  if before.has_release() {
-    settled_answer(before, preferences, given, found.letters)
-  } else {
-    found
-  }
+  // A search that's cut short can end anywhere. Starting from the usual answer, it can't give up an
+  // earlier aim for the sake of avoiding, or cast doubt on a lack that was certain.
+  plain = preferences.avoiding_nothing()
+  usual = find_answer(before, plain, puzzle_of(before, plain))
+  found = settled_answer(before, preferences, given, solver.solve_from(given, usual.letters))
+  solver.Answer { ..found, is_doubtful: found.is_doubtful and usual.is_doubtful }
 }
 
 // With a release, working shortcuts may move. So in a tangle, the next run could go on from where
@@ -69,8 +65,10 @@ fn settled_answer(
   before: Project,
   preferences: Preferences,
   given: Puzzle,
-  take chosen: List<Char?>,
+  take first: solver.Answer,
 ) -> solver.Answer {
+  if not before.has_release() { return first }
+  var chosen = first.letters
   loop {
     next = solver.solve(puzzle_of(with_letters(before, preferences, chosen), preferences))
     if next.letters == chosen { return next }

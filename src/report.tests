@@ -90,3 +90,18 @@ test "a symbol is taken from a label whose marker was on it, and after that can'
   expect reported_after("a = &?", "[M]\na\nb pinned", "a = {text}\nb = &?")
     .has("fr0:1: a: lost released ?. {why}")
 }
+
+// Each of the 14 labels starts with a letter of its own, so only avoiding those makes a tangle.
+test "avoiding casts no doubt on a lack that the usual search has settled" {
+  set_time_limit(120s)
+  initials = "nopqrstuvwxyz0"
+  var menus = "[Full]\nk0\na\nb\n", labels = "a = 1\nb = 1\n"
+  for a, initial in initials.char_list() {
+    labels.add("k{a} = {initial}abcdefghijklm\n")
+    for b in 0..a { menus.add("[M{a} {b}]\nk{a}\nk{b}\n") }
+  }
+
+  before = loaded(menus, [labels])
+  text = describe(before, repair.repair(before, Preferences("", avoid: initials)), true)
+  expect text.ends_with(" 1 without a shortcut.\n") and not text.contains("too tangled")
+}
