@@ -117,24 +117,30 @@ times as long as it does without `--released`.
 
 ## What's proved, and what's tested
 
-The proofs start from the keys, texts and menus as they're parsed, and end at the calls that save a
-file and print the report. src/rules.stet states the rules.
+The proofs cover what happens once the command line and the files' lines have been parsed, up to the
+calls that save a file and print the report. src/rules.stet states the rules, and REVIEWS.md lists
+the known bugs. A letter is *free* for a label if no label that's visible with it has that letter.
 
 **Proved:**
 - Each menu has the labels that are listed under it, a key in several menus is one label, and a pin
-  in any of them counts. A label's wording and marker are the ones that its text has.
-- Moving a marker leaves a label's other characters as they were, including its ampersands.
-- The repair of files that loaded is refused if two pins clash, and for no other reason.
+  in any of them counts. That's for one list of menus: if `--menus` is given twice, only the last
+  list is read.
+- A label's wording and marker are read as they're written, and moving the marker leaves the wording
+  as it was. An ampersand only counts as wording if it's written `&&`, so the one in `R&D` is taken
+  for a marker, and can be moved or removed.
+- Two pins that clash always get the run refused. Once the files have been read and found valid,
+  nothing else does.
 - A file is only replaced by its own new version, which passed the check below, and only once the
   report is ready. A run that exits with 0 or 1 has saved every file that had to change, unless it
   only checks. `--check` saves nothing, and nor does a run that exits with 2.
-- Each label that's left without a shortcut, and isn't pinned, has a "no shortcut" line in the
-  report, and makes the exit code 1. The exception is exit code 3, when a save or the report failed.
-- Each label that ends without the released letter that was found for it has a "lost released" line
-  with that letter, with the same exception. Finding that letter is only tested.
+- Unless a save or the report failed (exit code 3):
+  - Each unpinned label that's left without a shortcut has a "no shortcut" line in the report, and
+    makes the exit code 1.
+  - Each label that ends without its released letter has a "lost released" line with that letter.
+    Finding the letter in the released files is only tested.
 
-**Checked on every run,** on the new files before they're saved, by a check that's proved to let no
-breach through. If it fails, that's a bug, and the program stops with code 101 and saves nothing.
+**Checked on every run,** before anything is saved. The check is proved to catch any breach of the
+rules below. If it finds one, that's a bug, and the program stops with code 101 and saves nothing.
 - No two labels in a menu have the same letter, even if one is in other menus too.
 - A pinned label is written exactly as it was. Without `--released`, so is one whose shortcut works.
 - A label gets the released letter that it wants, unless one that's visible with it is pinned on
@@ -154,8 +160,9 @@ breach through. If it fails, that's a bug, and the program stops with code 101 a
   case. That last is tried on every character that has a case.
 - Reading the lists of `--avoid` and `--keys`, and that `--avoid` never leaves more labels without
   a shortcut.
-- That no marker goes inside a placeholder, an escape or a tag, where it would spoil the wording. The
-  check above doesn't see that, and only the notations in NOTES.md are recognized.
+- Keeping markers out of placeholders, escapes and tags, where they would spoil the wording. Only
+  the notations in NOTES.md are looked for, and some tags are missed. The check above doesn't notice
+  a marker in one that was missed.
 - That the search finds an answer that passes the check, and that nothing else crashes.
 - That the aims are kept in order, and in small cases met as well as they can be. In one menu
   with over 250 labels and as many different letters, the aims after the first may be mixed.
