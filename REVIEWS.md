@@ -73,3 +73,64 @@ Each of these follows NOTES.md, and could still hurt a user.
 - **Other notations get markers too,** including those of drafting programs. `\U+2205 Ligne` becomes
   `\U+&2205 Ligne`, and beside a pinned `&Dessin`, `%%c &Diamètre` becomes `%%&c Diamètre`. An earlier
   ticket says that no others are in use, so this only matters if that changes.
+
+## 2027-01-07, second review, at c44d594
+
+Two more bugs, both in labels with HTML, and both rare. The code hasn't changed since the review
+above, so its three are still open. None was found in the report, in saving or in choosing letters.
+
+### Tried
+- 6,200 projects of up to 70 labels and 12 menus, in two files, with and without `--avoid`, and about
+  half with `--released`. Each report matched one that was rebuilt from the saved files, leaving aside
+  the line about tangles. `--avoid` never cost an earlier aim, and a second run changed nothing. Some
+  60% were built from a known full answer, and there every label got a shortcut.
+- 14 larger tangles that were built from a known answer (see below).
+- Up to 300 separate dialogs with tabs, and context menus that share all their labels, up to 1,000 of
+  them. The slowest took 8 s, or 43 s with `--avoid` and `--released`.
+- 3,000 label files with 3,000 released ones, 30,000 refused labels and a label of 100 KB. Each took
+  about a second or less.
+- Saving: a file's owner and extended attributes, hard links, `..` after a link, a name of 250 bytes
+  or in Latin-1, a limit on file size, and closed output. Also options whose value is missing.
+- By hand: some 100 labels with rich text, number formats, escapes, semicolons and other alphabets.
+
+### Bugs, worst first
+
+**4. A marker is saved inside a style sheet, so the label is left with no shortcut to see.** With `a`
+and a pinned `b` in one menu, and no options:
+
+    a = <style>p { color: red }</style><p>&Largeur</p>
+    b = &Ligne
+
+- Right: `L&argeur`, as it answers without the `<style>`. Only "Largeur" is ever shown, so no other
+  letter can be underlined.
+- Seen: it saves `<style>&p { color: red }</style><p>Largeur</p>`, which also breaks the style. It
+  prints "0 without a shortcut" and exits with 0, and a later `--check` passes.
+- Likewise, `<html><head><title>Aide</title></head><body>Largeur</body></html>` is saved with
+  `<title>&Aide`.
+
+**5. A marker is saved inside a tag whose name is followed by `\n` or a tab.** With `a` alone in a
+menu, and no options:
+
+    a = <a\nhref="aide.html">Aide</a>
+
+- Right: `<a\nhref="aide.html">&Aide</a>`, as it answers with a space before the `\n`. By NOTES.md
+  this is a tag, since it has a common name, an attribute and an end tag.
+- Seen: it saves `<a\n&href="aide.html">Aide</a>`, which breaks the link, and exits with 0. A later
+  `--check` passes. With `\t` in place of `\n`, it saves `<&a\thref=…`.
+- Likewise, `<color=red>Largeur</color>` is saved with `<&color=red>`, though it has an end tag.
+
+### For the owner to decide
+
+- **A dense tangle can miss many shortcuts.** README.md says that the best arrangement may be missed,
+  and the report warned each time. In projects where every label could have had a letter, 12 of 139
+  labels in 60 menus went without, and 160 of 984 in 400 menus. Each menu had up to 15 labels, drawn
+  at random from all of them, and none had a marker yet.
+- **Any plain word before a semicolon is taken for an HTML entity.** `Point (&dx;dy)` and `&Min;Max`
+  get the whole run refused, though HTML has no such entities. In a released file, such a label has no
+  released letter, so `Point (&dx;dy)` can become `&Point (dx;dy)` with "0 lost".
+- **Running again after a failed save can give a worse answer.** Take one menu, with `&Angle` in one
+  file, and `&Arc` and `A` in another. A whole run gives all three a letter. If only the first file is
+  saved, `&Arc` then works and stays, so the next run reports that `A` has no shortcut.
+- **Saving splits a hard link.** The file's other name keeps the old markers, and nothing says so.
+- **Some number formats get a marker,** like the other notations above: `%,.2f mm` becomes
+  `%,.&2f mm`.
