@@ -462,6 +462,27 @@ test "a list with no letters avoids nothing, and of two lists the last one count
   })
 }
 
+const three_labels = "save = &Enregistrer sous\nexport = &Exporter\nsel = &Sélection\n"
+const pinning_menus = "[Outils]\nsave pinned\nsel\n"
+const clashing_menus = "[Fichier]\nsave\nexport\n[Edition]\nsel\n"
+
+test "a second list of menus is refused" with scenarios {
+  with_tool(() => {
+    write_file("m1", pinning_menus)
+    write_file("m2", clashing_menus)
+    write_file("fr", three_labels)
+    stderr = "shortcuts: --menus can only be given once (see --help)\n"
+    expect run_command("--menus m1 --menus m2 fr") == CommandResult { exit_code: 2, stderr }
+    expect read_file("fr") == three_labels
+    stdout = """
+      fr:1: save: &Enregistrer sous -> Enregistrer &sous
+      3 labels in 2 menus: 1 to change, 0 without a shortcut.
+
+      """
+    expect run_command("--check --menus m2 fr") == CommandResult { exit_code: 1, stdout }
+  })
+}
+
 // Generated labels are made of a few pieces, so that they often clash. `letter` is the shortcut
 // that a piece gives if it's marked.
 table Piece     | text: Str  | letter: Char? {
