@@ -483,6 +483,42 @@ test "a second list of menus is refused" with scenarios {
   })
 }
 
+// `protects` says that the option's file has `save` pinned on E, or released with it.
+table Argument   | text: Str          | is_list: Bool | protects: Bool {
+  pinning        | "--menus pins"     | true          | true
+  pinning_joined | "--menus=pins"     | true          | true
+  plain          | "--menus menus"    | true          | false
+  plain_joined   | "--menus=menus"    | true          | false
+  released       | "--released old"   | false         | true
+  empty_release  | "--released=empty" | false         | false
+  keys           | "--keys=--menus"   | false         | false
+  avoid          | "--avoid q"        | false         | false
+  only_check     | "--check"          | false         | false
+}
+
+type Arguments = List<Argument> where it.size <= 5
+
+test "a command line is refused, or every file on it is heeded" (arguments: Arguments)
+    with scenarios {
+  with_tool(() => {
+    write_file("pins", pinning_menus + clashing_menus)
+    write_file("menus", clashing_menus)
+    write_file("old", "save = &Enregistrer")
+    write_file("fr", three_labels)
+    write_file("empty", "")
+    write_file("--menus", "")
+    options = arguments.map(argument => argument.text).join(" ")
+    outcome = run_command("fr {options} {each("", "-- --menus")}")
+    if outcome.exit_code == 2 or arguments.has(:only_check) {
+      expect read_file("fr") == three_labels
+    } else if arguments.any(argument => argument.protects) {
+      expect read_file("fr") == three_labels.replace("&Exporter", "E&xporter")
+    }
+
+    expect (outcome.exit_code == 2) == (arguments.count(argument => argument.is_list) != 1)
+  })
+}
+
 // Generated labels are made of a few pieces, so that they often clash. `letter` is the shortcut
 // that a piece gives if it's marked.
 table Piece     | text: Str  | letter: Char? {
