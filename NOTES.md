@@ -27,6 +27,10 @@ A label's letter is *the program's choice* unless its marker was already on it, 
 11. The program never chooses a letter of `--avoid` for a label while one of its other letters is
     free.
 
+In every run:
+
+12. No pin or released letter in a file that I name is silently ignored.
+
 ## Other rules
 - Two pins that clash refuse the run.
 - An existing marker on an accented letter or a symbol, as in `&?`, works unless it clashes. A new

@@ -39,7 +39,8 @@ ampersand. Labels that are in no menu are left alone.
 
 The **list of menus** has a heading for each set of labels that are visible together, and then their
 keys. A key can be in any number of menus. `pinned` after it, in any of them, means that the label
-never changes, so a pinned label with no marker stays without one.
+never changes, so a pinned label with no marker stays without one. A run takes one list, and is
+refused if `--menus` is given more than once.
 
     [Fichier]
     file.open pinned
@@ -123,8 +124,7 @@ the known bugs. A letter is *free* for a label if no label that's visible with i
 
 **Proved:**
 - Each menu has the labels that are listed under it, a key in several menus is one label, and a pin
-  in any of them counts. That's for one list of menus: if `--menus` is given twice, only the last
-  list is read.
+  in any of them counts.
 - A label's wording and marker are read as they're written, and moving the marker leaves the wording
   as it was. An ampersand only counts as wording if it's written `&&`, so the one in `R&D` is taken
   for a marker, and can be moved or removed.
@@ -158,6 +158,7 @@ rules below. If it finds one, that's a bug, and the program stops with code 101 
 - What all of the above relies on: parsing the files' lines and finding each key's text and
   released letter, telling which characters can be marked, and which letters are the same in another
   case. That last is tried on every character that has a case.
+- Refusing a second `--menus`.
 - Reading the lists of `--avoid` and `--keys`, and that `--avoid` never leaves more labels without
   a shortcut.
 - Keeping markers out of placeholders, escapes and tags, where they would spoil the wording. Only

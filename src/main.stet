@@ -209,9 +209,18 @@ fn save(files: [cli.File], snapshots: [Snapshot], repaired: [Source]) {
 
 fn complain(message: Str) { Log.line("shortcuts: {system.unquoted_line(message)}") }
 
+// cli.read keeps only the last --menus, which would lose the pins of the others. Its
+// `reject_repeats` would also refuse a second --keys or --avoid, and with a List, --help would say
+// that --menus can be repeated.
+fn is_menus_repeated() -> Bool {
+  arguments = Env.args()
+  options_end = arguments.find_where(argument => argument == "--") else arguments.size
+  arguments[..options_end].count(argument => argument.cut('=').0 == "--menus") > 1
+}
+
 fn main() -> u8 {
   // A command line that's accepted is run once, as it was given.
-  claim run.calls.size == 1 or cli.read<Options> failed _
+  claim run.calls.size == 1 or cli.read<Options> failed _ or is_menus_repeated returned true
   claim before run(given) {
     any cli.read<Options>(_, _, _, _, _) returned read { identical(read, given) }
   }
@@ -229,6 +238,10 @@ fn main() -> u8 {
   claim if result == 2 { file_changes.Snapshot.replace_if_unchanged never called }
 
   options = cli.read<Options>("shortcuts") catch e { return cli.report(e) }
+  if is_menus_repeated() {
+    return cli.report(cli.invalid("shortcuts", "--menus can only be given once"))
+  }
+
   outcome = run(options) catch e {
     match e {
       io.Error(cause) => {

@@ -515,7 +515,9 @@ test "a command line is refused, or every file on it is heeded" (arguments: Argu
       expect read_file("fr") == three_labels.replace("&Exporter", "E&xporter")
     }
 
-    expect (outcome.exit_code == 2) == (arguments.count(argument => argument.is_list) != 1)
+    has_one_list = arguments.count(argument => argument.is_list) == 1
+    repeats_released_key = arguments.count(argument => argument == :released) > 1
+    expect (outcome.exit_code == 2) == (not has_one_list or repeats_released_key)
   })
 }
 
