@@ -521,6 +521,43 @@ test "a command line is refused, or every file on it is heeded" (arguments: Argu
   })
 }
 
+test "released files that were joined, each with its byte order mark, keep their letters"
+    with scenarios {
+  with_tool(() => {
+    write_file("menus", clashing_menus)
+    write_file("fr", three_labels)
+    write_file("old", "\u{feff}sel = &Sélection\n\u{feff}save = &Enregistrer sous\n")
+    stdout = """
+      fr:2: export: &Exporter -> E&xporter
+      3 labels in 2 menus: 1 changed, 0 without a shortcut.
+      Released letters: 2 kept, 0 lost.
+
+      """
+    expect run_command("--menus menus --released old fr") == CommandResult { stdout }
+  })
+}
+
+test "lists and label files can be joined too, and a save keeps the marks" with scenarios {
+  with_tool(() => {
+    write_file("menus", "\u{feff}{pinning_menus}\u{feff}{clashing_menus}")
+    labels = """
+      \u{feff}save = &Enregistrer sous
+      \u{feff}# Edition
+      sel = &Sélection
+      \u{feff}\u{feff}export = &Exporter
+
+      """
+    write_file("fr", labels)
+    stdout = """
+      fr:4: export: &Exporter -> E&xporter
+      3 labels in 3 menus: 1 changed, 0 without a shortcut.
+
+      """
+    expect run_command("--menus menus fr") == CommandResult { stdout }
+    expect read_file("fr") == labels.replace("&Exporter", "E&xporter")
+  })
+}
+
 // Generated labels are made of a few pieces, so that they often clash. `letter` is the shortcut
 // that a piece gives if it's marked.
 table Piece     | text: Str  | letter: Char? {
