@@ -57,6 +57,35 @@ test "released files are refused as label files are, even for a key that's in no
   ]
 }
 
+// The byte order marks before each line of a file, of which there are up to two.
+type MarkCount = Int where 0 <= it <= 2
+type MarkCounts = [MarkCount; 6]
+
+fn with_marks(file: Str, counts: MarkCounts) -> Text {
+  lines = file.split('\n').list()
+  List.filled_by(lines.size, at => "\u{feff}".repeat(counts[at]) + lines[at]).join("\n")
+}
+
+test "byte order marks before any lines hide nothing, and stay where they are" (
+  in_list: MarkCounts,
+  in_labels: MarkCounts,
+  in_release: MarkCounts,
+) {
+  labels = "# x = X\na = &Arc\r\n\r\n  b=\u{feff}&Bloc\n # note\n"
+  read = loaded(
+    with_marks("[M]\n# note\na pinned\r\n [N]\n\nb", in_list),
+    [with_marks(labels, in_labels)],
+    [with_marks("b = B&loc\n\n#b = &Bloc\na = A&rc", in_release)],
+  )
+  expect read.menu_names == ["M", "N"] and read.menus == [[0], [1]] and read.unlisted_count == 0
+  expect read.labels.map(label => label.is_pinned) == [true, false]
+  expect read.labels.map(label => label.released) == ['r', 'l']
+  expect read.labels.map(label => label.wording) == ["Arc", "\u{feff}Bloc"]
+  unmarked = read.labels.map(label => (label.entry, copy label.wording.bytes))
+  expect label_file.rewrite(read.files[0], unmarked).bytes
+    == with_marks(labels.replace("&", ""), in_labels).bytes
+}
+
 fn wanted(item: Str, text: Str, released: Str) -> Char? {
   loaded("[M]\n{item}", ["a = {text}"], ["a = {released}"]).labels[0].wanted()
 }
