@@ -1,7 +1,9 @@
 # Notes
 
 ## Open questions
-None.
+- Should a byte order mark inside a line of a released file refuse the run? Joining a file that has
+  no final line break makes one line of two. That's read as one label, so the released letters of
+  both can be lost without a word. Today a mark is only skipped at the start of a line.
 
 ## Rules that must always hold
 1. No two labels that I see together have the same shortcut, whatever its case.

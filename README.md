@@ -30,7 +30,8 @@ list them, as in `--keys éèàç`. To keep new markers off letters that hide th
 ## The files
 
 All are UTF-8, with lines that end in LF or CR LF. Blank lines and lines that start with `#` are
-skipped.
+skipped. So are byte order marks at the start of any line, and a save keeps them. You can join files
+into one, so long as each ends with a line break.
 
 A **label file** has a `key = text` on each line. `&` comes before the shortcut, and `&&` is an
 ampersand. Labels that are in no menu are left alone.
