@@ -558,6 +558,37 @@ test "lists and label files can be joined too, and a save keeps the marks" with 
   })
 }
 
+// Repairs a menu of labels with the keys a, b and so on. Each comes as it's written before and
+// after the run, and those that stay the same are pinned.
+fn check_repair(labels: [(Str, Str)]) {
+  var list = "[Cote]\n", original = "", repaired = "", stdout = ""
+  for at, (before, after) in labels {
+    key = "abcd"[at..at + 1]
+    list.add(if after == before { "{key} pinned\n" } else { "{key}\n" })
+    original.add("{key} = {before}\n")
+    repaired.add("{key} = {after}\n")
+    if after != before { stdout.add("fr:{at + 1}: {key}: {before} -> {after}\n") }
+  }
+
+  changed = stdout.count("\n")
+  stdout.add("{labels.size} labels in 1 menu: {changed} changed, 0 without a shortcut.\n")
+  write_file("menus", list)
+  write_file("fr", original)
+  expect run_command("--menus menus fr") == CommandResult { stdout }
+  expect read_file("fr") == repaired
+}
+
+test "a doctype is a tag, and so is one with spaces around an attribute's =" with scenarios {
+  with_tool(() => check_repair([
+    (`<img src = "cote.png"> Largeur`, `<img src = "cote.png"> &Largeur`),
+    (
+      "<!DOCTYPE HTML><html><body>Hauteur</body></html>",
+      "<!DOCTYPE HTML><html><body>&Hauteur</body></html>",
+    ),
+    ("<Echelle = 1>", "<&Echelle = 1>"),
+  ]))
+}
+
 // Generated labels are made of a few pieces, so that they often clash. `letter` is the shortcut
 // that a piece gives if it's marked.
 table Piece     | text: Str  | letter: Char? {

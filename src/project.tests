@@ -49,6 +49,14 @@ test "a released text with an & that would be refused has no letter" {
   expect loaded("[M]\na", ["a = A"], ["a = {text}"]).labels[0].released is none
 }
 
+test "a marker that has spoiled a tag is refused in a menu, and gives no released letter" {
+  text = each(`<&img src = "cote.png"> Largeur`, "<!&DOCTYPE HTML>Largeur")
+
+  expect problems(each("[M]\na", "[M]\na pinned"), ["a = {text}"])
+    == ["fr0:1: a {Mistake.misplaced.message}"]
+  expect loaded("[M]\na", ["a = A\nspare = {text}"], ["a = {text}"]).labels[0].released is none
+}
+
 test "released files are refused as label files are, even for a key that's in no menu" {
   expect problems("[M]\na", ["a = A\nb"], ["x = X\ny", "x = X"]) == [
     "fr0:2: expected KEY = TEXT",
