@@ -86,3 +86,66 @@ test "a name between two percent signs is one placeholder" {
 test "words in angle brackets are wording, and so are those between tags" {
   expect offered(each("<Source>", "<Sour/ce>", "<Sour = ce>", "%<b>Source</b>")) == "source"
 }
+
+// A start tag, drawn from its grammar. Its text has no z, which the tests use for wording.
+data Tag { name: Name, case: Case, attributes: List<Attribute>, padding: List<Space> }
+
+table Name | is_common: Bool {
+  a        | true
+  img      | false
+  h1       | false
+  color    | false
+}
+
+type Case = lower | upper | capitalized
+
+fn Case.spell(self, name: Str) -> Text {
+  match self {
+    :lower => name
+    :upper => name.upper_ascii()
+    :capitalized => name[..1].upper_ascii() + name[1..]
+  }
+}
+
+table Space | text: Str {
+  plain     | " "
+}
+
+fn written(spaces: [Space]) -> Text { spaces.map(space => space.text).join("") }
+
+data Attribute { lead: Space, before_equals: List<Space>, after_equals: List<Space>, value: Value }
+
+table Value     | text: Str {
+  bare          | "red"
+  quoted        | `"a>b"`
+  single_quoted | `'a">b'`
+  escaped       | `\"a>b\"`
+}
+
+fn Attribute.text(self) -> Text {
+  "{@lead.text}src{written(@before_equals)}={written(@after_equals)}{@value.text}"
+}
+
+fn Tag.text(self) -> Text {
+  attributes = @attributes.map(attribute => attribute.text()).join("")
+  "<{@case.spell(@name.name)}{attributes}{written(@padding)}>"
+}
+
+test "a drawn tag offers no letter if it's common or has an attribute" (tag: Tag) {
+  if tag.name.is_common or not tag.attributes.is_empty() {
+    expect offered("{each("", "% ", "%", `\`)}{tag.text()}Z") == "z"
+  } else {
+    expect offered(tag.text()).starts_with(tag.name.name)
+  }
+}
+
+test "nor does a drawn doctype" (case: Case, space: Space) {
+  rest = each("", " html", ` HTML PUBLIC "-//W3C//DTD HTML 4.0//EN" `).replace(" ", space.text)
+  expect offered("<!{case.spell("doctype")}{rest}>Z") == "z"
+  expect offered("<!{case.spell("doctypes")}{rest}>").starts_with("doctypes")
+}
+
+test "a drawn = that follows no word but the name makes no tag" (lead: Space, more: List<Space>) {
+  equals = each("=1", "= 1", "== 1", "= = 1")
+  expect offered("<Echelle{lead.text}{written(more)}{equals}>").starts_with("echelle")
+}
