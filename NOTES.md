@@ -43,7 +43,9 @@ In every run:
   spell an entity, as `&amp;`. Any other notation, such as `[name]`, is wording.
 - A placeholder runs to the end of its word, so `%dmm` has no letter to mark and `%s-Datei` has five.
 - `<Aucun>` is wording. It's a tag if its name is a common one, such as `b` or `br`, or if it has a
-  slash at either end, an attribute or an end tag.
+  slash at either end, an attribute or an end tag. `<!DOCTYPE …>` is one too. Case doesn't matter.
+- An attribute is a word after the name that's followed by `=`, with or without spaces between. So
+  `<Echelle = 1>` is wording, and `<Echelle X = 1>` is a tag.
 - Where labels clash, as many as possible keep their familiar letter. A letter that's kept isn't
   marked down for its accent or its place in the word, with or without `--released`.
 - `--avoid` can decide which side of a clash gives way, and which label of a crowded menu goes

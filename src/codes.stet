@@ -128,16 +128,25 @@ const common_tags: List<Text> = [
 // <Aucun> and <Source> are ordinary labels, so any other tag needs a slash, an attribute or an end
 // tag.
 fn is_tag(text: Str) -> Bool {
-  start = if text.starts_with("</") { 2 } else { 1 }
+  start = if text.get(1) is '/' | '!' { 2 } else { 1 }
   end = text.skip(start, tag_part)
   name = text[start..end].lower_ascii()
   if name.get(0) is not 'a'..='z' or text.get(end) is not '>' | '/' | ' ' { return false }
+  if text.starts_with("<!") { return name == "doctype" }
   attributes = text[end..].cut('>').0
   common_tags.has(name)
     or text.starts_with("</")
     or attributes.ends_with("/")
-    or attributes.words().any(word => word.has('=') and not word.starts_with("="))
+    or has_attribute(attributes)
     or text.lower_ascii().contains("</{name}>")
+}
+
+const space_or_equals = ascii_set_where(c => c.is_space() or c == '=')
+
+// An = comes after a word. The one in <Echelle = 1> only comes after the name.
+fn has_attribute(after_name: Str) -> Bool {
+  first_word = after_name.skip(0, space_or_equals)
+  after_name[first_word..].has('=')
 }
 
 const before_quote = ascii_set(` \`)
