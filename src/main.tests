@@ -589,6 +589,16 @@ test "a doctype is a tag, and so is one with spaces around an attribute's =" wit
   ]))
 }
 
+test "a tag's name may be followed by an escaped space, or by = if it has an end tag"
+    with scenarios {
+  with_tool(() => check_repair([
+    (`<a\nhref="aide.html">Aide</a>`, `<a\nhref="aide.html">&Aide</a>`),
+    (`<a\thref="vue.html">Vue</a>\tF2`, `<a\thref="vue.html">&Vue</a>\tF2`),
+    ("<color=red>Largeur</color>", "<color=red>&Largeur</color>"),
+    ("<x=0>", "<x=&0>"),
+  ]))
+}
+
 // Generated labels are made of a few pieces, so that they often clash. `letter` is the shortcut
 // that a piece gives if it's marked.
 table Piece     | text: Str  | letter: Char? {

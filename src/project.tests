@@ -50,7 +50,13 @@ test "a released text with an & that would be refused has no letter" {
 }
 
 test "a marker that has spoiled a tag is refused in a menu, and gives no released letter" {
-  text = each(`<&img src = "cote.png"> Largeur`, "<!&DOCTYPE HTML>Largeur")
+  text = each(
+    `<&img src = "cote.png"> Largeur`,
+    "<!&DOCTYPE HTML>Largeur",
+    `<a\n&href="aide.html">Aide</a>`,
+    `<&a\thref="aide.html">Aide</a>`,
+    "<&color=red>Largeur</color>",
+  )
 
   expect problems(each("[M]\na", "[M]\na pinned"), ["a = {text}"])
     == ["fr0:1: a {Mistake.misplaced.message}"]
