@@ -107,8 +107,12 @@ fn Case.spell(self, name: Str) -> Text {
   }
 }
 
-table Space | text: Str {
-  plain     | " "
+table Space   | text: Str {
+  plain       | " "
+  tab         | "\t"
+  escaped_tab | `\t`
+  escaped_lf  | `\n`
+  escaped_cr  | `\r`
 }
 
 fn written(spaces: [Space]) -> Text { spaces.map(space => space.text).join("") }
@@ -148,4 +152,36 @@ test "nor does a drawn doctype" (case: Case, space: Space) {
 test "a drawn = that follows no word but the name makes no tag" (lead: Space, more: List<Space>) {
   equals = each("=1", "= 1", "== 1", "= = 1")
   expect offered("<Echelle{lead.text}{written(more)}{equals}>").starts_with("echelle")
+}
+
+data EndTag { case: Case, padding: List<Space> }
+
+fn EndTag.text(self, name: Str) -> Text { "</{@case.spell(name)}{written(@padding)}>" }
+
+test "a drawn tag offers no letter if it's closed" (tag: Tag, end: EndTag) {
+  expect offered("{tag.text()}Z{end.text(tag.name.name)}\\tF2") == "z"
+  expect offered("{tag.text().trim_suffix(">")}/>Z") == "z"
+}
+
+test "a drawn name with = right after it is a tag just if it has an end tag" (
+  tag: Tag,
+  after_equals: List<Space>,
+  value: Value,
+  end: EndTag,
+) {
+  name = tag.name.name
+  var text = tag.text()
+  text.insert(1 + name.size, "={written(after_equals)}{value.text}")
+  expect offered("{text}Z{end.text(name)}") == "z"
+  for other in ["", end.text("{name}s"), "</{name} "] {
+    expect offered("{text}Z{other}").starts_with(name)
+  }
+}
+
+test "a tab in angle brackets that are wording still starts a hint" {
+  expect offered("<Vue{each("\t", `\t`)}F2> Z") == "vue"
+}
+
+test "a letter after an escaped backslash isn't a space in a tag" {
+  expect offered(`<a\\nb=c>`) == "anbc" and offered(`<a b=\\n"c>d">`) == "d"
 }
