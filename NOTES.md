@@ -46,6 +46,10 @@ In every run:
   slash at either end, an attribute or an end tag. `<!DOCTYPE …>` is one too. Case doesn't matter.
 - An attribute is a word after the name that's followed by `=`, with or without spaces between. So
   `<Echelle = 1>` is wording, and `<Echelle X = 1>` is a tag.
+- A name that's directly followed by `=`, as in `<color=red>`, makes a tag only if it has an end tag.
+  So `<x=0>` is wording, and so are `<a=0>` and `<x=0 y=1>`.
+- Anywhere in a tag, a tab, `\t`, `\n` or `\r` counts as a space, and starts no hint.
+- A tag's end tag is the next one with its name in the label. It may have spaces or attributes.
 - Where labels clash, as many as possible keep their familiar letter. A letter that's kept isn't
   marked down for its accent or its place in the word, with or without `--released`.
 - `--avoid` can decide which side of a clash gives way, and which label of a crowded menu goes

@@ -126,41 +126,77 @@ const common_tags: List<Text> = [
 ]
 
 // <Aucun> and <Source> are ordinary labels, so any other tag needs a slash, an attribute or an end
-// tag.
+// tag. Only an end tag tells <color=red> from <x=0>.
 fn is_tag(text: Str) -> Bool {
   start = if text.get(1) is '/' | '!' { 2 } else { 1 }
   end = text.skip(start, tag_part)
   name = text[start..end].lower_ascii()
-  if name.get(0) is not 'a'..='z' or text.get(end) is not '>' | '/' | ' ' { return false }
+  if name.get(0) is not 'a'..='z' { return false }
+  if start == 1 and text.get(end) == '=' { return find_end_tag(text, name) is not none }
+  if not ends_tag_name(text[end..]) { return false }
   if text.starts_with("<!") { return name == "doctype" }
-  attributes = text[end..].cut('>').0
+  attributes = with_plain_spaces(text[end..].cut('>').0)
   common_tags.has(name)
     or text.starts_with("</")
     or attributes.ends_with("/")
     or has_attribute(attributes)
-    or text.lower_ascii().contains("</{name}>")
+    or find_end_tag(text, name) is not none
+}
+
+// In a tag, a tab, \t, \n or \r counts as a space. \\n doesn't, since its backslash is escaped.
+fn with_plain_spaces(text: Str) -> List<u8> {
+  var plain = copy text.bytes, is_escaped = false
+  for at, byte in text.bytes {
+    if byte == '\t' { plain[at] = ' ' }
+    if is_escaped and byte is 't' | 'n' | 'r' { plain[at - 1..at + 1].fill(' ') }
+    is_escaped = byte == '\\' and not is_escaped
+  }
+
+  plain
+}
+
+fn ends_tag_name(rest: Str) -> Bool {
+  with_plain_spaces(rest.first_bytes(2)).get(0) is '>' | '/' | ' '
+}
+
+// Where the first end tag with this name starts.
+fn find_end_tag(text: Str, name: Str) -> Size? {
+  var end: Size = 0
+  loop {
+    start = end + try text[end..].find_bytes("</")
+    end = text.skip(start + 2, tag_part)
+    has_name = text[start + 2..end].equals_no_case_ascii(name)
+    if has_name and ends_tag_name(text[end..]) {
+      return if text[end..].has('>') { start } else { none }
+    }
+  }
 }
 
 const space_or_equals = ascii_set_where(c => c.is_space() or c == '=')
 
 // An = comes after a word. The one in <Echelle = 1> only comes after the name.
-fn has_attribute(after_name: Str) -> Bool {
+fn has_attribute(after_name: [u8]) -> Bool {
   first_word = after_name.skip(0, space_or_equals)
   after_name[first_word..].has('=')
 }
 
 const before_quote = ascii_set(` \`)
 
+fn ends_with_equals(text: Str) -> Bool {
+  with_plain_spaces(text).trim_chars(before_quote).ends_with("=")
+}
+
 // A > in an attribute's quotes doesn't end the tag.
 fn tag_size(text: Str) -> Size? {
-  var quote: u8? = none
+  var quote: u8? = none, last_quote_at: Size = 0
   for at, byte in text.bytes {
     if quote is some(open) {
       if byte == open { quote = none }
     } else if byte == '>' {
       return at + 1
-    } else if byte is '"' | '\'' and text.bytes[..at].trim_chars(before_quote).ends_with("=") {
-      quote = byte
+    } else if byte is '"' | '\'' {
+      if ends_with_equals(text[last_quote_at..at]) { quote = byte }
+      last_quote_at = at
     }
   }
 
