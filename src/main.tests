@@ -599,6 +599,33 @@ test "a tag's name may be followed by an escaped space, or by = if it has an end
   ]))
 }
 
+test "no marker goes between a style or a title tag and its end tag" with scenarios {
+  with_tool(() => check_repair([
+    (
+      `<style>p { color: red }</style><p>&Largeur</p>`,
+      `<style>p { color: red }</style><p>L&argeur</p>`,
+    ),
+    ("&Ligne", "&Ligne"),
+    (
+      `<html><head><TITLE lang="fr">Note</title></head><body>Hauteur</body></html>`,
+      `<html><head><TITLE lang="fr">Note</title></head><body>&Hauteur</body></html>`,
+    ),
+    ("<Style>", "<&Style>"),
+  ]))
+}
+
+test "a marker that's already in a style refuses the run" with scenarios {
+  with_tool(() => {
+    labels = "width = <style>&p \{ color: red }</style><p>Largeur</p>\n"
+    write_file("menus", "[Cote]\nwidth\n")
+    write_file("fr", labels)
+    outcome = run_command("{each("--check ", "")}--menus menus fr")
+    expect outcome.exit_code == 2 and outcome.stdout == ""
+    expect outcome.stderr.starts_with("shortcuts: fr:1: width has a marker on")
+    expect read_file("fr") == labels
+  })
+}
+
 // Generated labels are made of a few pieces, so that they often clash. `letter` is the shortcut
 // that a piece gives if it's marked.
 table Piece     | text: Str  | letter: Char? {

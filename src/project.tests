@@ -56,6 +56,9 @@ test "a marker that has spoiled a tag is refused in a menu, and gives no release
     `<a\n&href="aide.html">Aide</a>`,
     `<&a\thref="aide.html">Aide</a>`,
     "<&color=red>Largeur</color>",
+    `<style>&p { color: red }</style>Largeur`,
+    "<script>&aide()</script>Largeur",
+    "<title>&Aide</title>Largeur",
   )
 
   expect problems(each("[M]\na", "[M]\na pinned"), ["a = {text}"])
