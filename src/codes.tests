@@ -90,11 +90,15 @@ test "words in angle brackets are wording, and so are those between tags" {
 // A start tag, drawn from its grammar. Its text has no z, which the tests use for wording.
 data Tag { name: Name, case: Case, attributes: List<Attribute>, padding: List<Space> }
 
-table Name | is_common: Bool {
-  a        | true
-  img      | false
-  h1       | false
-  color    | false
+table Name | is_common: Bool | shows_content: Bool {
+  a        | true            | true
+  img      | false           | true
+  h1       | false           | true
+  color    | false           | true
+  styles   | false           | true
+  style    | false           | false
+  script   | false           | false
+  title    | false           | false
 }
 
 type Case = lower | upper | capitalized
@@ -154,12 +158,17 @@ test "a drawn = that follows no word but the name makes no tag" (lead: Space, mo
   expect offered("<Echelle{lead.text}{written(more)}{equals}>").starts_with("echelle")
 }
 
+// What's seen of the content between this tag and its end tag.
+fn Tag.shown(self, content: Str) -> Text {
+  if @name.shows_content { content } else { "" }
+}
+
 data EndTag { case: Case, padding: List<Space> }
 
 fn EndTag.text(self, name: Str) -> Text { "</{@case.spell(name)}{written(@padding)}>" }
 
 test "a drawn tag offers no letter if it's closed" (tag: Tag, end: EndTag) {
-  expect offered("{tag.text()}Z{end.text(tag.name.name)}\\tF2") == "z"
+  expect offered("{tag.text()}Z{end.text(tag.name.name)}\\tF2") == tag.shown("z")
   expect offered("{tag.text().trim_suffix(">")}/>Z") == "z"
 }
 
@@ -172,7 +181,7 @@ test "a drawn name with = right after it is a tag just if it has an end tag" (
   name = tag.name.name
   var text = tag.text()
   text.insert(1 + name.size, "={written(after_equals)}{value.text}")
-  expect offered("{text}Z{end.text(name)}") == "z"
+  expect offered("{text}Z{end.text(name)}") == tag.shown("z")
   for other in ["", end.text("{name}s"), "</{name} "] {
     expect offered("{text}Z{other}").starts_with(name)
   }
@@ -184,4 +193,44 @@ test "a tab in angle brackets that are wording still starts a hint" {
 
 test "a letter after an escaped backslash isn't a space in a tag" {
   expect offered(`<a\\nb=c>`) == "anbc" and offered(`<a b=\\n"c>d">`) == "d"
+}
+
+// What a style, a script or a title may hold. In wording, some of it would open a code or a hint.
+table Content    | text: Str {
+  word           | "Aide"
+  rule           | `p > a { color: red }`
+  open_brace     | `{`
+  backslash      | `\`
+  percent        | "%"
+  quote          | `x="`
+  comparison     | "a<b "
+  open_comment   | "<!--"
+  tab            | "\t"
+  escaped_tab    | `\t`
+  other_end_tags | "</p></titles></script-x>"
+}
+
+data Element { tag: Tag, content: List<Content>, end: EndTag }
+
+test "of a run of drawn elements, just what's shown offers letters" (elements: List<Element>) {
+  var wording = "", shown = ""
+  for element in elements {
+    name = element.tag.name
+    content = if name.shows_content { "Y" } else { element.content.map(part => part.text).join("") }
+    wording.add("{element.tag.text()}{content}{element.end.text(name.name)}Z")
+    shown.add("{element.tag.shown("y")}z")
+  }
+
+  expect offered(wording) == shown
+}
+
+test offered {
+  `<style type="a">Vue`               => "vue"
+  `<style id="</style>">Vue`          => "vue"
+  `<style id="</style>">p</style>Vue` => "vue"
+  `<style>p</style id="a>b">Vue`      => "vue"
+  "</title>Vue</title>"               => "vue"
+  "<!-- <title> -->Vue</title>"       => "vue"
+  "<Title>Vue</style>"                => "titlevue"
+  "<script/>p</script>Vue"            => "vue"
 }
