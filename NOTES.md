@@ -32,6 +32,8 @@ A label's letter is *the program's choice* unless its marker was already on it, 
 In every run:
 
 12. No pin or released letter in a file that I name is silently ignored.
+13. No marker is ever saved inside a tag, or in a style, a script or a title, as the rules below
+    define them.
 
 ## Other rules
 - Two pins that clash refuse the run.
@@ -50,6 +52,9 @@ In every run:
   So `<x=0>` is wording, and so are `<a=0>` and `<x=0 y=1>`.
 - Anywhere in a tag, a tab, `\t`, `\n` or `\r` counts as a space, and starts no hint.
 - A tag's end tag is the next one with its name in the label. It may have spaces or attributes.
+- No marker goes between a `style`, `script` or `title` tag and its end tag, even if the first ends
+  in `/>`, and a tab there starts no hint. With no end tag it hides nothing, and `<Style>` is wording.
+- A label is read from left to right, so a `<` in a placeholder, a comment or a tag opens no tag.
 - Where labels clash, as many as possible keep their familiar letter. A letter that's kept isn't
   marked down for its accent or its place in the word, with or without `--released`.
 - `--avoid` can decide which side of a clash gives way, and which label of a crowded menu goes
@@ -66,6 +71,8 @@ In every run:
   unless it has no letters at all.
 - A label in a menu is refused if its `&` may be part of the wording: it has two markers, an HTML
   entity, or a marker on a space, a placeholder or nothing. A lone `R&D` is read as a marker on D.
+- A marker in a tag, a style, a script or a title is refused like one on a placeholder. In a released
+  file, a text that would be refused gives no released letter.
 - A key that's defined twice, or that's in a menu and in no label file, is refused. So are a key
   that's twice in one menu, two menus with one name, and a list with no menus.
 - The same files always get the same letters. A second run changes nothing, so long as the released

@@ -13,7 +13,7 @@ pub fn size_at_start(text: Str) -> Size? {
     '{' => braces_size(text)
     '\\' => escape_size(text)
     '<' if text.starts_with("<!--") => text.find_bytes("-->").map(at => at + 3)
-    '<' if is_tag(text) => tag_size(text)
+    '<' if is_tag(text) => hidden_element_size(text) else tag_size(text)
     else => none
   }
 }
@@ -201,4 +201,16 @@ fn tag_size(text: Str) -> Size? {
   }
 
   text.find('>').map(at => at + 1)  // If there is one, a quote was left open.
+}
+
+// What's between one of these and its end tag isn't shown.
+const hiding_tags: List<Text> = ["script", "style", "title"]
+
+// The size of a style, a script or a title, with both of its tags.
+fn hidden_element_size(text: Str) -> Size? {
+  name = text[1..text.skip(1, tag_part)].lower_ascii()
+  if not hiding_tags.has(name) { return none }
+  content_at = try tag_size(text)
+  end_tag_at = content_at + try find_end_tag(text[content_at..], name)
+  end_tag_at + try tag_size(text[end_tag_at..])
 }
