@@ -38,6 +38,10 @@ ampersand. Labels that are in no menu are left alone.
 
     file.open = &Ouvrir…\tCtrl+O
 
+No marker goes in a placeholder, an escape or an HTML tag, or in a `style`, `script` or `title`. If a
+label in a menu already has one there, the run is refused and names that label. In a released file,
+such a marker gives no released letter.
+
 The **list of menus** has a heading for each set of labels that are visible together, and then their
 keys. A key can be in any number of menus. `pinned` after it, in any of them, means that the label
 never changes, so a pinned label with no marker stays without one. A run takes one list, and is
@@ -117,11 +121,22 @@ lost letter doesn't change the exit code.
 The search is repeated until a second run would change nothing, so a large tangle takes several
 times as long as it does without `--released`.
 
+## Limits
+
+- A lone `&`, as in `R&D`, is a marker, so write `&&` for an ampersand. `&dx;` is taken for an HTML
+  entity, and refused.
+- Telling tags from wording is a guess, by the rules in NOTES.md. `<A définir>` is a tag, and
+  `<center>` with no end tag is wording.
+- Only the notations in NOTES.md are protected. Others, such as `%%c`, `\U+2205` and `%,.2f`, may get
+  a marker.
+- A dense tangle, or a run after a failed save, may leave more labels without a shortcut than need be.
+- Saving splits a hard link, so the file's other names keep the old markers.
+
 ## What's proved, and what's tested
 
 The proofs cover what happens once the command line and the files' lines have been parsed, up to the
-calls that save a file and print the report. src/rules.stet states the rules, and REVIEWS.md lists
-the known bugs. A letter is *free* for a label if no label that's visible with it has that letter.
+calls that save a file and print the report. src/rules.stet states the rules. A letter is *free* for
+a label if no label that's visible with it has that letter.
 
 **Proved:**
 - Each menu has the labels that are listed under it, a key in several menus is one label, and a pin
@@ -162,9 +177,8 @@ rules below. If it finds one, that's a bug, and the program stops with code 101 
 - Refusing a second `--menus`.
 - Reading the lists of `--avoid` and `--keys`, and that `--avoid` never leaves more labels without
   a shortcut.
-- Keeping markers out of placeholders, escapes and tags, where they would spoil the wording. Only
-  the notations in NOTES.md are looked for, and some tags are missed. The check above doesn't notice
-  a marker in one that was missed.
+- Keeping markers out of placeholders, escapes, tags, styles, scripts and titles, within the limits
+  above. The check on every run doesn't notice a marker in one that wasn't recognized.
 - That the search finds an answer that passes the check, and that nothing else crashes.
 - That the aims are kept in order, and in small cases met as well as they can be. In one menu
   with over 250 labels and as many different letters, the aims after the first may be mixed.

@@ -1,5 +1,8 @@
 # Reviews
 
+Bugs 1 to 5 below have since been fixed. The owner settled the other questions with no change of
+behavior, and README.md lists them as limits.
+
 ## 2027-01-07, at 82c0f99
 
 Three bugs, all in reading the input. None was found in choosing the letters or in `--avoid`.
