@@ -1,10 +1,5 @@
 # Notes
 
-## Open questions
-- Should a byte order mark inside a line of a released file refuse the run? Joining a file that has
-  no final line break makes one line of two. That's read as one label, so the released letters of
-  both can be lost without a word. Today a mark is only skipped at the start of a line.
-
 ## Rules that must always hold
 1. No two labels that I see together have the same shortcut, whatever its case.
 2. A label that's in several menus has one letter that works in all of them, or I'm told that it
@@ -31,51 +26,46 @@ A label's letter is *the program's choice* unless its marker was already on it, 
 
 In every run:
 
-12. No pin or released letter in a file that I name is silently ignored.
+12. No pin or released letter in a file that I name is silently ignored. Two lines that were joined
+    into one count as one label, as the limits in README.md say.
 13. No marker is ever saved inside a tag, or in a style, a script or a title, as the rules below
     define them.
 
 ## Other rules
-- Two pins that clash refuse the run.
-- An existing marker on an accented letter or a symbol, as in `&?`, works unless it clashes. A new
-  marker only goes on a letter or a digit, and never on a Chinese, Japanese or Korean character.
-- É and é are one shortcut, however they're encoded, and e is another. I, i, İ and ı are all one.
-- No marker goes in a placeholder (`%s`, `%1`, `%1!s!`, `$name`, `{name}`), an escape (`\n`, `\xe9`,
-  `\u00e9`), an HTML tag or comment, or the hint after a tab or `\t`. Nor does one go where it would
-  spell an entity, as `&amp;`. Any other notation, such as `[name]`, is wording.
-- A placeholder runs to the end of its word, so `%dmm` has no letter to mark and `%s-Datei` has five.
-- `<Aucun>` is wording. It's a tag if its name is a common one, such as `b` or `br`, or if it has a
-  slash at either end, an attribute or an end tag. `<!DOCTYPE …>` is one too. Case doesn't matter.
-- An attribute is a word after the name that's followed by `=`, with or without spaces between. So
-  `<Echelle = 1>` is wording, and `<Echelle X = 1>` is a tag.
-- A name that's directly followed by `=`, as in `<color=red>`, makes a tag only if it has an end tag.
-  So `<x=0>` is wording, and so are `<a=0>` and `<x=0 y=1>`.
-- Anywhere in a tag, a tab, `\t`, `\n` or `\r` counts as a space, and starts no hint.
-- A tag's end tag is the next one with its name in the label. It may have spaces or attributes.
-- No marker goes between a `style`, `script` or `title` tag and its end tag, even if the first ends
-  in `/>`, and a tab there starts no hint. With no end tag it hides nothing, and `<Style>` is wording.
-- A label is read from left to right, so a `<` in a placeholder, a comment or a tag opens no tag.
-- Where labels clash, as many as possible keep their familiar letter. A letter that's kept isn't
-  marked down for its accent or its place in the word, with or without `--released`.
-- `--avoid` can decide which side of a clash gives way, and which label of a crowded menu goes
-  without. But even in a tangle, no earlier aim is given up for its sake.
-- Avoided letters still count when the program judges how early a letter comes in its label.
-- If `--keys` or `--avoid` is given twice, the last one counts.
-- In a menu with over 250 labels and letters, the aims after the first may be mixed.
-- A key that's defined twice among the released files is refused even if it's in no menu.
-- A pinned label that's on its released letter counts as keeping it.
-- What a label wants is judged before the run. So one that loses `&?` is told who took it, and on
-  the next run that it can't be marked.
-- The start of a lowercase word of one or two letters, such as "de", ranks below other words' starts.
-- A label that gets no shortcut loses its marker, and every menu that it's in is called crowded,
-  unless it has no letters at all.
-- A label in a menu is refused if its `&` may be part of the wording: it has two markers, an HTML
-  entity, or a marker on a space, a placeholder or nothing. A lone `R&D` is read as a marker on D.
-- A marker in a tag, a style, a script or a title is refused like one on a placeholder. In a released
-  file, a text that would be refused gives no released letter.
-- A key that's defined twice, or that's in a menu and in no label file, is refused. So are a key
-  that's twice in one menu, two menus with one name, and a list with no menus.
-- The same files always get the same letters. A second run changes nothing, so long as the released
-  files are as they were.
-- A file with no changes isn't written.
-- If a save fails, the changes that were saved before it aren't listed.
+- **Letters.** A new marker only goes on a letter or a digit, and never on a Chinese, Japanese or
+  Korean character. An existing one on an accented letter or a symbol, as in `&?`, works unless it
+  clashes. É and é are one shortcut, however they're encoded, and e is another. I, i, İ and ı are one.
+- **Notations.** No marker goes in a placeholder (`%s`, `%1`, `%1!s!`, `$name`, `{name}`), an escape
+  (`\n`, `\xe9`, `\u00e9`), an HTML tag or comment, or the hint after a tab or `\t`, or where it would
+  spell an entity, as `&amp;`. A placeholder runs to the end of its word, so `%dmm` has no letter to
+  mark and `%s-Datei` has five. A label is read from left to right, so a `<` in a placeholder, a
+  comment or a tag opens no tag.
+- **Tags.** A name in angle brackets, such as `<Aucun>`, is wording, unless it's a common tag's, such
+  as `b` or `br`, or it has a slash at either end, an attribute or an end tag. `<!DOCTYPE …>` is a tag
+  too. Case doesn't matter, and in a tag, a tab, `\t`, `\n` or `\r` is a space that starts no hint.
+  - An attribute is a word after the name that's followed by `=`, with or without spaces between. So
+    `<Echelle = 1>` is wording, and `<Echelle X = 1>` is a tag.
+  - An end tag is the next one with that name in the label, and may have spaces or attributes. Nothing
+    else makes a tag of a name that's directly followed by `=`, so `<a=0>` and `<x=0 y=1>` are wording.
+  - A `style`, `script` or `title` tag hides all up to its end tag, tabs included, even if it ends in
+    `/>`. With no end tag it hides nothing, and `<Style>` is wording.
+- **Refusals.** The run is also refused for two pins that clash, a list with no menus, two menus with
+  one name, or a key that's twice in one menu, or in a menu and in no label file. So it is for a key
+  that's defined twice among the label files or among the released ones, even if it's in no menu.
+- **An `&` that may be wording.** A label in a menu refuses the run if it has two markers, an HTML
+  entity, or a marker on a space, on nothing or in one of the notations above. In a released file,
+  such a text gives no released letter.
+- **Ranking.** A marker that stays isn't marked down for its accent or its place in the word. The
+  start of a lowercase word of one or two letters, such as "de", ranks below other words' starts.
+  Avoided letters still count when the program judges how early a letter comes in its label.
+- **Avoiding.** `--avoid` can decide which side of a clash gives way, and which label of a crowded
+  menu goes without. But even in a tangle, no earlier aim is given up for its sake.
+- **Released letters.** A pinned label that's on its released letter counts as keeping it. What a
+  label wants is judged before the run. So one that loses `&?` is told who took it, and on the next
+  run that it can't be marked.
+- **Crowded menus.** A label that gets no shortcut loses its marker, and every menu that it's in is
+  called crowded, unless it has no letters at all.
+- **Repeated options.** If `--keys` or `--avoid` is given twice, the last one counts.
+- **Repeated runs.** The same files always get the same letters.
+- **Saving.** A file with no changes isn't written. If a save fails, the changes that were saved
+  before it aren't listed.

@@ -130,6 +130,8 @@ times as long as it does without `--released`.
 - Only the notations in NOTES.md are protected. Others, such as `%%c`, `\U+2205` and `%,.2f`, may get
   a marker.
 - A dense tangle, or a run after a failed save, may leave more labels without a shortcut than need be.
+- Joining a file that has no final line break makes one label of two lines. In a released file, that
+  can lose the released letters of both without a word.
 - Saving splits a hard link, so the file's other names keep the old markers.
 
 ## What's proved, and what's tested
