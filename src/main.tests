@@ -1,13 +1,13 @@
 // These tests run the real main on a simulated machine.
-import sim
-import server/scenarios { CommandResult, check_all_or_nothing, read_file, run_command, write_file }
+import server/scenarios { CommandResult, read_file, run_command, write_file }
 
-const menus = "[Fichier]\nsave\nexport\nhelp\n[Cotes]\nangle pinned\nhelp\n"
-const main_labels = "# Menus\r\nsave = &Enregistrer sous\r\nexport = &Exporter\r\n"
-const repaired_main_labels = "# Menus\r\nsave = Enregistrer &sous\r\nexport = &Exporter\r\n"
-const dialog_labels = "angle = &Angle\nhelp = &Aide"
-const repaired_dialog_labels = "angle = &Angle\nhelp = A&ide"
-const fix = "--menus menus main dialogs"
+// A sample project, with a clash in each of its two label files, and the command that repairs it.
+pub const menus = "[Fichier]\nsave\nexport\nhelp\n[Cotes]\nangle pinned\nhelp\n"
+pub const main_labels = "# Menus\r\nsave = &Enregistrer sous\r\nexport = &Exporter\r\n"
+pub const repaired_main_labels = "# Menus\r\nsave = Enregistrer &sous\r\nexport = &Exporter\r\n"
+pub const dialog_labels = "angle = &Angle\nhelp = &Aide"
+pub const repaired_dialog_labels = "angle = &Angle\nhelp = A&ide"
+pub const fix = "--menus menus main dialogs"
 
 // Plays the scene on a machine that has just these files, each given by its name and its text.
 pub fn with_files(files: [(Str, Str)], scene: fn()) {
@@ -19,7 +19,7 @@ pub fn with_files(files: [(Str, Str)], scene: fn()) {
   )
 }
 
-fn with_tool(scene: fn()) {
+pub fn with_sample(scene: fn()) {
   with_files([("menus", menus), ("main", main_labels), ("dialogs", dialog_labels)], scene)
 }
 
@@ -27,7 +27,7 @@ const changes =
   "main:2: save: &Enregistrer sous -> Enregistrer &sous\ndialogs:2: help: &Aide -> A&ide\n"
 
 test "repairs the files in place, and then has nothing to do" with scenarios {
-  with_tool(() => {
+  with_sample(() => {
     expect run_command(fix) == CommandResult {
       stdout: "{changes}4 labels in 2 menus: 2 changed, 0 without a shortcut.\n",
     }
@@ -40,7 +40,7 @@ test "repairs the files in place, and then has nothing to do" with scenarios {
 }
 
 test "--check reports the changes and saves nothing" with scenarios {
-  with_tool(() => {
+  with_sample(() => {
     stdout = "{changes}4 labels in 2 menus: 2 to change, 0 without a shortcut.\n"
     expect run_command("--check {fix}") == CommandResult { exit_code: 1, stdout }
     expect read_file("main") == main_labels and read_file("dialogs") == dialog_labels
@@ -48,7 +48,7 @@ test "--check reports the changes and saves nothing" with scenarios {
 }
 
 test "a label without a shortcut exits with 1, and the rest is still repaired" with scenarios {
-  with_tool(() => {
+  with_sample(() => {
     write_file("dialogs", "angle = &Angle\nhelp = &A")
     outcome = run_command(fix)
     expect outcome.exit_code == 1 and outcome.stdout.contains("[Cotes] is crowded")
@@ -58,7 +58,7 @@ test "a label without a shortcut exits with 1, and the rest is still repaired" w
 }
 
 test "--keys makes an accented letter as good as any" with scenarios {
-  with_tool(() => {
+  with_sample(() => {
     write_file("dialogs", "angle = &Angle\nhelp = À propos")
     expect run_command("--check {fix}").stdout.contains("-> À &propos")
     expect run_command("--check --keys éà {fix}").stdout.contains("-> &À propos")
@@ -66,7 +66,7 @@ test "--keys makes an accented letter as good as any" with scenarios {
 }
 
 test "bad input exits with 2, and changes no file" with scenarios {
-  with_tool(() => {
+  with_sample(() => {
     expect run_command("{fix} absent")
       == CommandResult { exit_code: 2, stderr: "shortcuts: absent: no such file or folder\n" }
     expect run_command("--menus absent main")
@@ -80,7 +80,7 @@ test "bad input exits with 2, and changes no file" with scenarios {
 }
 
 test "a line that ends in a CR alone is refused, and not joined to the next" with scenarios {
-  with_tool(() => {
+  with_sample(() => {
     (name, text) = each(
       ("dialogs", "angle = &Angle\nhelp = &A\rspare = Copier\n"),
       ("menus", "[Cotes]\n# relu\rangle pinned\nhelp\n"),
@@ -93,95 +93,8 @@ test "a line that ends in a CR alone is refused, and not joined to the next" wit
   })
 }
 
-test "of two runs at once, one may be told to run again, and the files end up repaired"
-    with scenarios {
-  with_tool(() => {
-    operation = each(1..=80)
-    (first, second) =
-      sim.pause_at_file_operation(operation, 1s, () => run_command(fix), _ => run_command(fix))
-    if operation == 80 { expect second is none }  // So no operation was left out.
-    outcomes: List<CommandResult> = if second is some(other) { [first, other] } else { [first] }
-    expect outcomes.any(outcome => outcome.exit_code == 0)
-    expect outcomes.all(
-      outcome => outcome.exit_code == 0
-        or outcome.exit_code == 3 and outcome.stderr.contains("changed")
-    )
-    expect read_file("main") == repaired_main_labels
-      and read_file("dialogs") == repaired_dialog_labels
-  })
-}
-
-test "whatever fails, a file is the old one or the new one" with scenarios {
-  with_tool(() => {
-    write_file("main", main_labels + repaired_dialog_labels)
-
-    // A run that has nothing to change syncs nothing. So if an earlier run's sync failed, a power
-    // loss can still bring back the whole old file, which the next run repairs.
-    check_all_or_nothing("--menus menus main", second_run_lasts: false)
-  })
-}
-
-test "an edit that's made during a run is reported, and a second run finishes the work"
-    with scenarios {
-  with_tool(() => {
-    note = "\n# relu"
-    operation = each(1..=80)
-    (first, edit_made) = sim.pause_at_file_operation(
-      operation,
-      1s,
-      () => run_command(fix),
-      _ => {
-        // Once the second file's save has begun, an edit can come too late to be noticed.
-        is_in_time = read_file("main") == main_labels
-        if is_in_time { write_file("dialogs", dialog_labels + note) }
-        is_in_time
-      },
-    )
-
-    if operation == 80 { expect edit_made is none }  // So no operation was left out.
-    if edit_made != true { return }
-    if first.exit_code != 0 {
-      expect first.exit_code == 3 and first.stderr.contains("1 file was saved")
-      expect run_command(fix).exit_code == 0
-    }
-
-    expect read_file("main") == repaired_main_labels
-    expect read_file("dialogs") == repaired_dialog_labels + note
-  })
-}
-
-test "an edit to a file that needs no change is reported too, since it may bring a clash"
-    with scenarios {
-  with_tool(() => {
-    write_file("dialogs", repaired_dialog_labels)
-    clashing_labels = "angle = &Angle\nhelp = Aid&e"
-    operation = each(1..=80)
-    (outcome, edit_made) = sim.pause_at_file_operation(
-      operation,
-      1s,
-      () => run_command(fix),
-      _ => {
-        is_in_time = read_file("main") == main_labels
-        if is_in_time { write_file("dialogs", clashing_labels) }
-        is_in_time
-      },
-    )
-
-    if operation == 80 { expect edit_made is none }  // So no operation was left out.
-    if edit_made != true { return }
-
-    // Either the run read the edit and mended its clash, or it says so and leaves it.
-    if outcome.exit_code == 0 {
-      expect run_command("--check {fix}").exit_code == 0
-    } else {
-      expect outcome.exit_code == 3 and outcome.stderr.starts_with("shortcuts: dialogs: ")
-      expect read_file("dialogs") == clashing_labels
-    }
-  })
-}
-
 test "released letters are kept, through new labels and new wording" with scenarios {
-  with_tool(() => {
+  with_sample(() => {
     write_file("menus", "[Fichier]\nsave\nexport\nprint\nscale\ncopy\n")
     labels = """
       save = &Enregistrer sous…
@@ -209,7 +122,7 @@ test "released letters are kept, through new labels and new wording" with scenar
 
 test "each lost letter is reported with its reason, and doesn't change the exit code"
     with scenarios {
-  with_tool(() => {
+  with_sample(() => {
     write_file("menus", "[Outils]\nhelp\nclose\n[Cote]\nok pinned\nview\ndel\nangle\nhelp\n")
     labels = """
       ok = &Valider
@@ -262,7 +175,7 @@ test "each lost letter is reported with its reason, and doesn't change the exit 
 }
 
 test "a marker that was never released moves to make room" with scenarios {
-  with_tool(() => {
+  with_sample(() => {
     write_file("menus", "[Dessin]\naxis\nradius\ncircle\narc\n")
     write_file("fr", "axis = &Axe\nradius = &Rayon\ncircle = &Cercle\narc = Arc\n")
     write_file("old", "axis = &Axe\nradius = &Rayon\ncircle = &Cercle & disque\narc = Arc\n")
@@ -278,7 +191,7 @@ test "a marker that was never released moves to make room" with scenarios {
 }
 
 test "a released letter is kept even if another label then goes without" with scenarios {
-  with_tool(() => {
+  with_sample(() => {
     write_file("menus", "[Dessin]\naxis\nradius\ncircle\narc\n")
     write_file("fr", "axis = A&xe\nradius = &Rayon\ncircle = &Cercle\narc = &Arc\n")
     write_file("old", "axis = &Axe\nradius = &Rayon\ncircle = &Cercle\narc = Cour&be\n")
@@ -297,7 +210,7 @@ test "a released letter is kept even if another label then goes without" with sc
 }
 
 test "an empty release lets any marker make room, and leaves the rest alone" with scenarios {
-  with_tool(() => {
+  with_sample(() => {
     write_file("menus", "[Repère]\nx\naxis\nline\n")
     write_file("fr", "x = X\naxis = A&xe\nline = Li&gne\n")
     write_file("old", "")
@@ -313,7 +226,7 @@ test "an empty release lets any marker make room, and leaves the rest alone" wit
 }
 
 test "of two labels that want a letter, the one that would lose a marker gives way" with scenarios {
-  with_tool(() => {
+  with_sample(() => {
     write_file("menus", "[Édition]\ncopy\ncut\nhelp\n")
     write_file("fr", "copy = C&opier\ncut = Couper tout\nhelp = &?\n")
     write_file("old", "copy = &Copier\ncut = &Couper tout\nhelp = &?\n")
@@ -329,7 +242,7 @@ test "of two labels that want a letter, the one that would lose a marker gives w
 }
 
 test "a key that's in two released files is refused" with scenarios {
-  with_tool(() => {
+  with_sample(() => {
     write_file("menus", "[Dessin]\narc\n")
     write_file("fr", "arc = Arc\n")
     write_file("old1", "arc = &Arc\n")
@@ -342,7 +255,7 @@ test "a key that's in two released files is refused" with scenarios {
 }
 
 test "a released file that's missing or malformed is refused" with scenarios {
-  with_tool(() => {
+  with_sample(() => {
     write_file("old", "save = &Enregistrer\nexport")
     (name, problem) =
       each(("absent", ": no such file or folder"), ("old", ":2: expected KEY = TEXT"))
@@ -353,7 +266,7 @@ test "a released file that's missing or malformed is refused" with scenarios {
 }
 
 test "a released file is only saved if it's a label file too" with scenarios {
-  with_tool(() => {
+  with_sample(() => {
     write_file("old", dialog_labels)
     outcome = run_command("--released main --released old {fix}")
     expect outcome.exit_code == 0 and outcome.stdout.ends_with("letters: 2 kept, 2 lost.\n")
@@ -362,7 +275,7 @@ test "a released file is only saved if it's a label file too" with scenarios {
 }
 
 test "--avoid steers new markers, and leaves the translator's alone" with scenarios {
-  with_tool(() => {
+  with_sample(() => {
     write_file("menus", "[Cotation]\ndim.mark\ndim.update\ndim.line\ndim.radius\n")
     labels = """
       dim.mark = &Marque centrale
@@ -386,7 +299,7 @@ test "--avoid steers new markers, and leaves the translator's alone" with scenar
 }
 
 test "in a clash on an avoided letter, one label still keeps it" with scenarios {
-  with_tool(() => {
+  with_sample(() => {
     write_file("menus", "[Dessin]\ndraw.point\ndraw.plane\n")
     labels = "draw.point = &Point\ndraw.plane = &Plan\n"
     write_file("fr", labels)
@@ -402,7 +315,7 @@ test "in a clash on an avoided letter, one label still keeps it" with scenarios 
 }
 
 test "an accented letter is better than an avoided one" with scenarios {
-  with_tool(() => {
+  with_sample(() => {
     write_file("menus", "[Vue]\nview.name\nview.edit\nview.aligned\nview.grid pinned\n")
     write_file(
       "fr",
@@ -418,7 +331,7 @@ test "an accented letter is better than an avoided one" with scenarios {
 }
 
 test "a digit can be avoided, and so can a letter of --keys" with scenarios {
-  with_tool(() => {
+  with_sample(() => {
     write_file("menus", "[Outils]\na\nb\nc\n")
     write_file("fr", "a = Échelle\nb = Effacer\nc = 3D\n")
     stdout = """
@@ -433,7 +346,7 @@ test "a digit can be avoided, and so can a letter of --keys" with scenarios {
 }
 
 test "letters are avoided around released ones, and in a shared label" with scenarios {
-  with_tool(() => {
+  with_sample(() => {
     write_file(
       "menus",
       "[Fichier]\nfile.export\nfile.save\nfile.xref\ncommon.print\n[Tracer]\nplot.scale\ncommon.print\n",
@@ -461,7 +374,7 @@ test "letters are avoided around released ones, and in a shared label" with scen
 }
 
 test "a list with no letters avoids nothing, and of two lists the last one counts" with scenarios {
-  with_tool(() => {
+  with_sample(() => {
     write_file("menus", "[Dessin]\na\n")
     write_file("fr", "a = Ligne\n")
     (list, marked) = each(("''", "&Ligne"), ("', &?'", "&Ligne"), ("i --avoid l", "L&igne"))
@@ -475,7 +388,7 @@ const pinning_menus = "[Outils]\nsave pinned\nsel\n"
 const clashing_menus = "[Fichier]\nsave\nexport\n[Edition]\nsel\n"
 
 test "a second list of menus is refused" with scenarios {
-  with_tool(() => {
+  with_sample(() => {
     write_file("m1", pinning_menus)
     write_file("m2", clashing_menus)
     write_file("fr", three_labels)
@@ -508,7 +421,7 @@ type Arguments = List<Argument> where it.size <= 5
 
 test "a command line is refused, or every file on it is heeded" (arguments: Arguments)
     with scenarios {
-  with_tool(() => {
+  with_sample(() => {
     write_file("pins", pinning_menus + clashing_menus)
     write_file("menus", clashing_menus)
     write_file("old", "save = &Enregistrer")
@@ -531,7 +444,7 @@ test "a command line is refused, or every file on it is heeded" (arguments: Argu
 
 test "released files that were joined, each with its byte order mark, keep their letters"
     with scenarios {
-  with_tool(() => {
+  with_sample(() => {
     write_file("menus", clashing_menus)
     write_file("fr", three_labels)
     write_file("old", "\u{feff}sel = &Sélection\n\u{feff}save = &Enregistrer sous\n")
@@ -546,7 +459,7 @@ test "released files that were joined, each with its byte order mark, keep their
 }
 
 test "lists and label files can be joined too, and a save keeps the marks" with scenarios {
-  with_tool(() => {
+  with_sample(() => {
     write_file("menus", "\u{feff}{pinning_menus}\u{feff}{clashing_menus}")
     labels = """
       \u{feff}save = &Enregistrer sous
@@ -587,7 +500,7 @@ fn check_repair(labels: [(Str, Str)]) {
 }
 
 test "a doctype is a tag, and so is one with spaces around an attribute's =" with scenarios {
-  with_tool(() => check_repair([
+  with_sample(() => check_repair([
     (`<img src = "cote.png"> Largeur`, `<img src = "cote.png"> &Largeur`),
     (
       "<!DOCTYPE HTML><html><body>Hauteur</body></html>",
@@ -599,7 +512,7 @@ test "a doctype is a tag, and so is one with spaces around an attribute's =" wit
 
 test "a tag's name may be followed by an escaped space, or by = if it has an end tag"
     with scenarios {
-  with_tool(() => check_repair([
+  with_sample(() => check_repair([
     (`<a\nhref="aide.html">Aide</a>`, `<a\nhref="aide.html">&Aide</a>`),
     (`<a\thref="vue.html">Vue</a>\tF2`, `<a\thref="vue.html">&Vue</a>\tF2`),
     ("<color=red>Largeur</color>", "<color=red>&Largeur</color>"),
@@ -608,7 +521,7 @@ test "a tag's name may be followed by an escaped space, or by = if it has an end
 }
 
 test "no marker goes between a style or a title tag and its end tag" with scenarios {
-  with_tool(() => check_repair([
+  with_sample(() => check_repair([
     (
       `<style>p { color: red }</style><p>&Largeur</p>`,
       `<style>p { color: red }</style><p>L&argeur</p>`,
@@ -623,7 +536,7 @@ test "no marker goes between a style or a title tag and its end tag" with scenar
 }
 
 test "a marker that's already in a style refuses the run" with scenarios {
-  with_tool(() => {
+  with_sample(() => {
     labels = "width = <style>&p \{ color: red }</style><p>Largeur</p>\n"
     write_file("menus", "[Cote]\nwidth\n")
     write_file("fr", labels)
