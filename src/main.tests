@@ -9,6 +9,10 @@ pub const dialog_labels = "angle = &Angle\nhelp = &Aide"
 pub const repaired_dialog_labels = "angle = &Angle\nhelp = A&ide"
 pub const fix = "--menus menus main dialogs"
 
+pub fn sample(list: Str = menus, dialogs: Str = dialog_labels) -> List<(Str, Str)> {
+  [("menus", list), ("main", main_labels), ("dialogs", dialogs)]
+}
+
 // Plays the scene on a machine that has just these files, each given by its name and its text.
 pub fn with_files(files: [(Str, Str)], scene: fn()) {
   scenarios.run(
@@ -19,8 +23,38 @@ pub fn with_files(files: [(Str, Str)], scene: fn()) {
   )
 }
 
-pub fn with_sample(scene: fn()) {
-  with_files([("menus", menus), ("main", main_labels), ("dialogs", dialog_labels)], scene)
+fn with_sample(scene: fn()) { with_files(sample(), scene) }
+
+// Runs a command on these files, and checks all that it prints and saves.
+pub fn check_run(files: [(Str, Str)], command: Str, expected: CommandResult) {
+  check_runs(files, [(command, expected)])
+}
+
+// Runs the commands in turn. After each, the files have to hold just the changes that were reported
+// by runs without --check.
+pub fn check_runs(files: [(Str, Str)], runs: [(Str, CommandResult)]) {
+  with_files(files, () => {
+    var reports = ""
+    for (command, expected) in runs {
+      expect run_command(command) == expected
+      if not command.words().has("--check") { reports.add(expected.stdout) }
+      for (name, text) in files { expect read_file(name) == with_changes(name, text, reports) }
+    }
+  })
+}
+
+// Applies each line of a report such as "fr:2: open: Ouvrir -> &Ouvrir" that names this file.
+fn with_changes(name: Str, text: Str, report: Str) -> Text {
+  var lines = text.split('\n').map(line => copy line)
+  for line in report.lines() {
+    [place, key, ..] = line.split_text(": ").list() else continue
+    number = place.strip_prefix("{name}:")?.to_int() else continue
+    (was, some(now)) = line.trim_prefix("{place}: {key}: ").cut_text(" -> ") else continue
+    (start, some(rest)) = lines[number - 1].cut('=') else panic("{place} isn't a label")
+    lines[number - 1] = "{start}={rest.replace(was, now)}"
+  }
+
+  lines.join("\n")
 }
 
 const changes =
@@ -90,187 +124,6 @@ test "a line that ends in a CR alone is refused, and not joined to the next" wit
     stderr = "shortcuts: {name}:2: a line ends in CR alone (use LF or CR LF)\n"
     expect run_command(fix) == CommandResult { exit_code: 2, stderr }
     expect read_file(name) == text
-  })
-}
-
-test "released letters are kept, through new labels and new wording" with scenarios {
-  with_sample(() => {
-    write_file("menus", "[Fichier]\nsave\nexport\nprint\nscale\ncopy\n")
-    labels = """
-      save = &Enregistrer sous…
-      export = &Exporter…
-      print = &Lancer le traçage
-      scale = Modifier l’échelle
-      copy = Copier le blo&c
-
-      """
-    write_file("fr", labels)
-    write_file("old/a", "save = &Enregistrer sous…\nprint = &Tracer\n")
-    write_file("old/b", "scale = &Échelle\ncopy = &Copier\ngone = E&xtraire\n")
-    stdout = """
-      fr:2: export: &Exporter… -> E&xporter…
-      fr:3: print: &Lancer le traçage -> Lancer le &traçage
-      fr:4: scale: Modifier l’échelle -> Modifier l’&échelle
-      5 labels in 1 menu: 3 to change, 0 without a shortcut.
-      Released letters: 4 kept, 0 lost.
-
-      """
-    expect run_command("--check --menus menus --released old/a --released old/b fr")
-      == CommandResult { exit_code: 1, stdout }
-  })
-}
-
-test "each lost letter is reported with its reason, and doesn't change the exit code"
-    with scenarios {
-  with_sample(() => {
-    write_file("menus", "[Outils]\nhelp\nclose\n[Cote]\nok pinned\nview\ndel\nangle\nhelp\n")
-    labels = """
-      ok = &Valider
-      view = &Vue
-      del = Effacer
-      help = &Aide
-      angle = &Angle de rotation
-      close = &Fermer
-      spare = &Autre
-
-      """
-    write_file("fr", labels)
-    released = """
-      ok = &OK
-      view = &Vue
-      del = &Supprimer
-      help = &Aide
-      angle = &Angle de rotation
-      close = &Fermer
-      spare = A&utre
-
-      """
-    write_file("old", released)
-    stdout = """
-      fr:2: view: &Vue -> V&ue
-      fr:3: del: Effacer -> &Effacer
-      fr:5: angle: &Angle de rotation -> Angle de &rotation
-      fr:1: ok: lost released O. It's pinned.
-      fr:2: view: lost released V. Taken by ok in [Cote].
-      fr:3: del: lost released S. It can't be marked.
-      fr:5: angle: lost released A. Taken by help in [Cote].
-      6 labels in 2 menus: 3 changed, 0 without a shortcut.
-      Left alone: 1 label in no menu.
-      Released letters: 2 kept, 4 lost.
-
-      """
-    expect run_command("--menus menus --released old fr") == CommandResult { stdout }
-    again = """
-      fr:1: ok: lost released O. It's pinned.
-      fr:2: view: lost released V. Taken by ok in [Cote].
-      fr:3: del: lost released S. It can't be marked.
-      fr:5: angle: lost released A. Taken by help in [Cote].
-      6 labels in 2 menus: 0 to change, 0 without a shortcut.
-      Left alone: 1 label in no menu.
-      Released letters: 2 kept, 4 lost.
-
-      """
-    expect run_command("--check --menus menus --released old fr") == CommandResult { stdout: again }
-  })
-}
-
-test "a marker that was never released moves to make room" with scenarios {
-  with_sample(() => {
-    write_file("menus", "[Dessin]\naxis\nradius\ncircle\narc\n")
-    write_file("fr", "axis = &Axe\nradius = &Rayon\ncircle = &Cercle\narc = Arc\n")
-    write_file("old", "axis = &Axe\nradius = &Rayon\ncircle = &Cercle & disque\narc = Arc\n")
-    stdout = """
-      fr:3: circle: &Cercle -> C&ercle
-      fr:4: arc: Arc -> Ar&c
-      4 labels in 1 menu: 2 changed, 0 without a shortcut.
-      Released letters: 2 kept, 0 lost.
-
-      """
-    expect run_command("--menus menus --released old fr") == CommandResult { stdout }
-  })
-}
-
-test "a released letter is kept even if another label then goes without" with scenarios {
-  with_sample(() => {
-    write_file("menus", "[Dessin]\naxis\nradius\ncircle\narc\n")
-    write_file("fr", "axis = A&xe\nradius = &Rayon\ncircle = &Cercle\narc = &Arc\n")
-    write_file("old", "axis = &Axe\nradius = &Rayon\ncircle = &Cercle\narc = Cour&be\n")
-    stdout = """
-      fr:1: axis: A&xe -> &Axe
-      fr:4: arc: &Arc -> Arc
-      fr:4: arc: lost released B. It can't be marked.
-      fr:4: arc: no shortcut for "Arc". Taken: A by axis in [Dessin], R by radius in [Dessin], C by circle in [Dessin].
-      [Dessin] is crowded: no shortcut for arc.
-      4 labels in 1 menu: 2 changed, 1 without a shortcut.
-      Released letters: 3 kept, 1 lost.
-
-      """
-    expect run_command("--menus menus --released old fr") == CommandResult { exit_code: 1, stdout }
-  })
-}
-
-test "an empty release lets any marker make room, and leaves the rest alone" with scenarios {
-  with_sample(() => {
-    write_file("menus", "[Repère]\nx\naxis\nline\n")
-    write_file("fr", "x = X\naxis = A&xe\nline = Li&gne\n")
-    write_file("old", "")
-    stdout = """
-      fr:1: x: X -> &X
-      fr:2: axis: A&xe -> &Axe
-      3 labels in 1 menu: 2 changed, 0 without a shortcut.
-      Released letters: 0 kept, 0 lost.
-
-      """
-    expect run_command("--menus menus --released old fr") == CommandResult { stdout }
-  })
-}
-
-test "of two labels that want a letter, the one that would lose a marker gives way" with scenarios {
-  with_sample(() => {
-    write_file("menus", "[Édition]\ncopy\ncut\nhelp\n")
-    write_file("fr", "copy = C&opier\ncut = Couper tout\nhelp = &?\n")
-    write_file("old", "copy = &Copier\ncut = &Couper tout\nhelp = &?\n")
-    stdout = """
-      fr:2: cut: Couper tout -> &Couper tout
-      fr:1: copy: lost released C. Taken by cut in [Édition].
-      3 labels in 1 menu: 1 changed, 0 without a shortcut.
-      Released letters: 2 kept, 1 lost.
-
-      """
-    expect run_command("--menus menus --released old fr") == CommandResult { stdout }
-  })
-}
-
-test "a key that's in two released files is refused" with scenarios {
-  with_sample(() => {
-    write_file("menus", "[Dessin]\narc\n")
-    write_file("fr", "arc = Arc\n")
-    write_file("old1", "arc = &Arc\n")
-    write_file("old2", "arc = A&rc\n")
-    stderr = "shortcuts: old2:1: arc is already defined at old1:1\n"
-    expect run_command("--menus menus --released old1 --released old2 fr")
-      == CommandResult { exit_code: 2, stderr }
-    expect read_file("fr") == "arc = Arc\n"
-  })
-}
-
-test "a released file that's missing or malformed is refused" with scenarios {
-  with_sample(() => {
-    write_file("old", "save = &Enregistrer\nexport")
-    (name, problem) =
-      each(("absent", ": no such file or folder"), ("old", ":2: expected KEY = TEXT"))
-    expect run_command("--released {name} {fix}")
-      == CommandResult { exit_code: 2, stderr: "shortcuts: {name}{problem}\n" }
-    expect read_file("main") == main_labels and read_file("dialogs") == dialog_labels
-  })
-}
-
-test "a released file is only saved if it's a label file too" with scenarios {
-  with_sample(() => {
-    write_file("old", dialog_labels)
-    outcome = run_command("--released main --released old {fix}")
-    expect outcome.exit_code == 0 and outcome.stdout.ends_with("letters: 2 kept, 2 lost.\n")
-    expect read_file("main") == repaired_main_labels and read_file("old") == dialog_labels
   })
 }
 

@@ -2,8 +2,8 @@
 import sim
 import server/scenarios { CommandResult, check_all_or_nothing, read_file, run_command, write_file }
 import ../main {
-  dialog_labels, fix, main_labels, menus, repaired_dialog_labels, repaired_main_labels, with_files,
-  with_sample,
+  dialog_labels, fix, main_labels, menus, repaired_dialog_labels, repaired_main_labels, sample,
+  with_files,
 }
 
 const max_file_operations = 80
@@ -31,7 +31,7 @@ fn run_during_edit(text: Str) -> CommandResult? {
 
 test "of two runs at once, one may be told to run again, and the files end up repaired"
     with scenarios {
-  with_sample(() => {
+  with_files(sample(), () => {
     (first, second) = interrupted_run(() => run_command(fix))
     outcomes: List<CommandResult> = if second is some(other) { [first, other] } else { [first] }
     expect outcomes.any(outcome => outcome.exit_code == 0)
@@ -54,7 +54,7 @@ test "whatever fails, a file is the old one or the new one" with scenarios {
 
 test "an edit that's made during a run is reported, and a second run finishes the work"
     with scenarios {
-  with_sample(() => {
+  with_files(sample(), () => {
     note = "\n# relu"
     first = run_during_edit(dialog_labels + note) else return
     if first.exit_code != 0 {
@@ -69,7 +69,7 @@ test "an edit that's made during a run is reported, and a second run finishes th
 
 test "an edit to a file that needs no change is reported, since it may bring a clash"
     with scenarios {
-  with_files([("menus", menus), ("main", main_labels), ("dialogs", repaired_dialog_labels)], () => {
+  with_files(sample(dialogs: repaired_dialog_labels), () => {
     clashing_labels = "angle = &Angle\nhelp = Aid&e"
     outcome = run_during_edit(clashing_labels) else return
 
