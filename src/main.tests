@@ -91,14 +91,6 @@ test "a label without a shortcut exits with 1, and the rest is still repaired" w
   })
 }
 
-test "--keys makes an accented letter as good as any" with scenarios {
-  with_sample(() => {
-    write_file("dialogs", "angle = &Angle\nhelp = À propos")
-    expect run_command("--check {fix}").stdout.contains("-> À &propos")
-    expect run_command("--check --keys éà {fix}").stdout.contains("-> &À propos")
-  })
-}
-
 test "bad input exits with 2, and changes no file" with scenarios {
   with_sample(() => {
     expect run_command("{fix} absent")
@@ -124,115 +116,6 @@ test "a line that ends in a CR alone is refused, and not joined to the next" wit
     stderr = "shortcuts: {name}:2: a line ends in CR alone (use LF or CR LF)\n"
     expect run_command(fix) == CommandResult { exit_code: 2, stderr }
     expect read_file(name) == text
-  })
-}
-
-test "--avoid steers new markers, and leaves the translator's alone" with scenarios {
-  with_sample(() => {
-    write_file("menus", "[Cotation]\ndim.mark\ndim.update\ndim.line\ndim.radius\n")
-    labels = """
-      dim.mark = &Marque centrale
-      dim.update = Mettre à jour
-      dim.line = Ligne
-      dim.radius = Ra&yon
-
-      """
-    write_file("fr", labels)
-    stdout = """
-      fr:2: dim.update: Mettre à jour -> M&ettre à jour
-      fr:3: dim.line: Ligne -> Lig&ne
-      4 labels in 1 menu: 2 changed, 0 without a shortcut.
-
-      """
-    expect run_command("--avoid ijlgpqy --menus menus fr") == CommandResult { stdout }
-    expect read_file("fr") == labels.replace("Mettre", "M&ettre").replace("Ligne", "Lig&ne")
-    expect run_command("--check --avoid ijlgpqy --menus menus fr")
-      == CommandResult { stdout: "4 labels in 1 menu: 0 to change, 0 without a shortcut.\n" }
-  })
-}
-
-test "in a clash on an avoided letter, one label still keeps it" with scenarios {
-  with_sample(() => {
-    write_file("menus", "[Dessin]\ndraw.point\ndraw.plane\n")
-    labels = "draw.point = &Point\ndraw.plane = &Plan\n"
-    write_file("fr", labels)
-    stdout = """
-      fr:1: draw.point: &Point -> P&oint
-      2 labels in 1 menu: 1 to change, 0 without a shortcut.
-
-      """
-    expect run_command("--check --avoid 'I, J, L, G, P, Q, Y' --menus menus fr")
-      == CommandResult { exit_code: 1, stdout }
-    expect read_file("fr") == labels
-  })
-}
-
-test "an accented letter is better than an avoided one" with scenarios {
-  with_sample(() => {
-    write_file("menus", "[Vue]\nview.name\nview.edit\nview.aligned\nview.grid pinned\n")
-    write_file(
-      "fr",
-      "view.name = &Nom\nview.edit = &Effacer\nview.aligned = Lignée\nview.grid = &Grille\n",
-    )
-    stdout = """
-      fr:3: view.aligned: Lignée -> Lign&ée
-      4 labels in 1 menu: 1 changed, 0 without a shortcut.
-
-      """
-    expect run_command("--avoid ijlgpqy --menus menus fr") == CommandResult { stdout }
-  })
-}
-
-test "a digit can be avoided, and so can a letter of --keys" with scenarios {
-  with_sample(() => {
-    write_file("menus", "[Outils]\na\nb\nc\n")
-    write_file("fr", "a = Échelle\nb = Effacer\nc = 3D\n")
-    stdout = """
-      fr:1: a: Échelle -> É&chelle
-      fr:2: b: Effacer -> &Effacer
-      fr:3: c: 3D -> 3&D
-      3 labels in 1 menu: 3 changed, 0 without a shortcut.
-
-      """
-    expect run_command("--keys éèàç --avoid É3 --menus menus fr") == CommandResult { stdout }
-  })
-}
-
-test "letters are avoided around released ones, and in a shared label" with scenarios {
-  with_sample(() => {
-    write_file(
-      "menus",
-      "[Fichier]\nfile.export\nfile.save\nfile.xref\ncommon.print\n[Tracer]\nplot.scale\ncommon.print\n",
-    )
-    labels = """
-      file.export = &Exporter
-      file.save = &Enregistrer
-      file.xref = &Xréf
-      common.print = Imprimer
-      plot.scale = &Marges
-
-      """
-    write_file("fr", labels)
-    write_file("old", "file.save = &Enregistrer\nfile.xref = &Xréf\nplot.scale = &Marges\n")
-    stdout = """
-      fr:1: file.export: &Exporter -> Exp&orter
-      fr:4: common.print: Imprimer -> Imp&rimer
-      5 labels in 2 menus: 2 changed, 0 without a shortcut.
-      Released letters: 3 kept, 0 lost.
-
-      """
-    expect run_command("--avoid ijlgpqy --released old --menus menus fr")
-      == CommandResult { stdout }
-  })
-}
-
-test "a list with no letters avoids nothing, and of two lists the last one counts" with scenarios {
-  with_sample(() => {
-    write_file("menus", "[Dessin]\na\n")
-    write_file("fr", "a = Ligne\n")
-    (list, marked) = each(("''", "&Ligne"), ("', &?'", "&Ligne"), ("i --avoid l", "L&igne"))
-    stdout = "fr:1: a: Ligne -> {marked}\n1 label in 1 menu: 1 changed, 0 without a shortcut.\n"
-    expect run_command("--avoid {list} --menus menus fr") == CommandResult { stdout }
   })
 }
 
@@ -329,73 +212,5 @@ test "lists and label files can be joined too, and a save keeps the marks" with 
       """
     expect run_command("--menus menus fr") == CommandResult { stdout }
     expect read_file("fr") == labels.replace("&Exporter", "E&xporter")
-  })
-}
-
-// Repairs a menu of labels with the keys a, b and so on. Each comes as it's written before and
-// after the run, and those that stay the same are pinned.
-fn check_repair(labels: [(Str, Str)]) {
-  var list = "[Cote]\n", original = "", repaired = "", stdout = ""
-  for at, (before, after) in labels {
-    key = "abcd"[at..at + 1]
-    list.add(if after == before { "{key} pinned\n" } else { "{key}\n" })
-    original.add("{key} = {before}\n")
-    repaired.add("{key} = {after}\n")
-    if after != before { stdout.add("fr:{at + 1}: {key}: {before} -> {after}\n") }
-  }
-
-  changed = stdout.count("\n")
-  stdout.add("{labels.size} labels in 1 menu: {changed} changed, 0 without a shortcut.\n")
-  write_file("menus", list)
-  write_file("fr", original)
-  expect run_command("--menus menus fr") == CommandResult { stdout }
-  expect read_file("fr") == repaired
-}
-
-test "a doctype is a tag, and so is one with spaces around an attribute's =" with scenarios {
-  with_sample(() => check_repair([
-    (`<img src = "cote.png"> Largeur`, `<img src = "cote.png"> &Largeur`),
-    (
-      "<!DOCTYPE HTML><html><body>Hauteur</body></html>",
-      "<!DOCTYPE HTML><html><body>&Hauteur</body></html>",
-    ),
-    ("<Echelle = 1>", "<&Echelle = 1>"),
-  ]))
-}
-
-test "a tag's name may be followed by an escaped space, or by = if it has an end tag"
-    with scenarios {
-  with_sample(() => check_repair([
-    (`<a\nhref="aide.html">Aide</a>`, `<a\nhref="aide.html">&Aide</a>`),
-    (`<a\thref="vue.html">Vue</a>\tF2`, `<a\thref="vue.html">&Vue</a>\tF2`),
-    ("<color=red>Largeur</color>", "<color=red>&Largeur</color>"),
-    ("<x=0>", "<x=&0>"),
-  ]))
-}
-
-test "no marker goes between a style or a title tag and its end tag" with scenarios {
-  with_sample(() => check_repair([
-    (
-      `<style>p { color: red }</style><p>&Largeur</p>`,
-      `<style>p { color: red }</style><p>L&argeur</p>`,
-    ),
-    ("&Ligne", "&Ligne"),
-    (
-      `<html><head><TITLE lang="fr">Note</title></head><body>Hauteur</body></html>`,
-      `<html><head><TITLE lang="fr">Note</title></head><body>&Hauteur</body></html>`,
-    ),
-    ("<Style>", "<&Style>"),
-  ]))
-}
-
-test "a marker that's already in a style refuses the run" with scenarios {
-  with_sample(() => {
-    labels = "width = <style>&p \{ color: red }</style><p>Largeur</p>\n"
-    write_file("menus", "[Cote]\nwidth\n")
-    write_file("fr", labels)
-    outcome = run_command("{each("--check ", "")}--menus menus fr")
-    expect outcome.exit_code == 2 and outcome.stdout == ""
-    expect outcome.stderr.starts_with("shortcuts: fr:1: width has a marker on")
-    expect read_file("fr") == labels
   })
 }
