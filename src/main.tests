@@ -84,3 +84,75 @@ test "a label without a shortcut exits with 1, and the rest is still repaired" w
       and read_file("dialogs") == "angle = &Angle\nhelp = A"
   })
 }
+
+test "a shared label with no free letter loses its marker, and crowds both its menus"
+    with scenarios {
+  stdout = """
+    fr:1: arc: &Arc -> Arc
+    fr:1: arc: no shortcut for "Arc". Taken: A by axis in [Dessin], R by radius in [Dessin], C by circle in [Cotation].
+    [Dessin] is crowded: no shortcut for arc.
+    [Cotation] is crowded: no shortcut for arc.
+    4 labels in 2 menus: 1 changed, 1 without a shortcut.
+
+    """
+  check_run(
+    [
+      ("menus", "[Dessin]\narc\naxis pinned\nradius\n[Cotation]\ncircle\narc\n"),
+      ("fr", "arc = &Arc\naxis = &Axe\nradius = &Rayon\ncircle = &Cercle\n"),
+    ],
+    "--menus menus fr",
+    CommandResult { exit_code: 1, stdout },
+  )
+}
+
+test "markers move around placeholders, hints and ampersands, in files with CR LF" with scenarios {
+  stdout = """
+    fr/main:1: open: %1 Ouvrir\\tCtrl+O -> %1 &Ouvrir\\tCtrl+O
+    fr/main:2: rd: &R&&D -> R&&&D
+    fr/dialogs:1: layer: \{nom} Calque -> \{nom} &Calque
+    5 labels in 1 menu: 3 changed, 0 without a shortcut.
+
+    """
+  check_run(
+    [
+      ("menus", "[Outils]\nopen\nrd\nray pinned\nlayer\nhelp\n"),
+      ("fr/main", "open = %1 Ouvrir\\tCtrl+O\r\nrd = &R&&D\r\nray = &Rayon\r\n"),
+      ("fr/dialogs", "layer = \{nom} Calque\r\nhelp = &?\r\n"),
+    ],
+    "--menus menus fr/main fr/dialogs",
+    CommandResult { stdout },
+  )
+}
+
+test "a label of symbols or of Japanese has no letter to mark" with scenarios {
+  stdout = """
+    fr:1: more: no shortcut for "…". It has no letter to mark.
+    fr:3: open: no shortcut for "開く". It has no letter to mark.
+    3 labels in 1 menu: 0 changed, 2 without a shortcut.
+
+    """
+  check_run(
+    [
+      ("menus", "[Vue]\nmore\ncancel pinned\nopen\n"),
+      ("fr", "more = …\ncancel = Annuler\nopen = 開く\n"),
+    ],
+    "--menus menus fr",
+    CommandResult { exit_code: 1, stdout },
+  )
+}
+
+test "an accented letter clashes in any encoding, but not with the plain one" with scenarios {
+  stdout = """
+    fr:2: state: &e\u{301}tat final -> e\u{301}tat &final
+    3 labels in 1 menu: 1 changed, 0 without a shortcut.
+
+    """
+  check_run(
+    [
+      ("menus", "[Vue]\nsummer\nstate\nerase\n"),
+      ("fr", "summer = &Été\nstate = &e\u{301}tat final\nerase = &Effacer\n"),
+    ],
+    "--menus menus fr",
+    CommandResult { stdout },
+  )
+}

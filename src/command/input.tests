@@ -135,3 +135,24 @@ test "lists and label files can be joined, and a save keeps their byte order mar
     CommandResult { stdout },
   )
 }
+
+test "two pins that clash are refused, even if one is pinned in another menu" with scenarios {
+  stderr = "shortcuts: fr:2: open and options are both pinned to O in [Fichier]\n"
+  check_run(
+    [
+      ("menus", "[Fichier]\nopen pinned\noptions\n[Outils]\noptions pinned\n"),
+      ("fr", "open = &Ouvrir\noptions = &options\n"),
+    ],
+    "--menus menus fr",
+    CommandResult { exit_code: 2, stderr },
+  )
+}
+
+test "a key that's in a menu and in no label file is refused" with scenarios {
+  stderr = "shortcuts: menus:3: no label file has file.close\n"
+  check_run(
+    [("menus", "[Fichier]\nfile.open\nfile.close\n"), ("fr", "file.open = Ouvrir\n")],
+    "--menus menus fr",
+    CommandResult { exit_code: 2, stderr },
+  )
+}

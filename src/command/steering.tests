@@ -122,3 +122,40 @@ test "an --avoid with no letters avoids nothing, and of two the last one counts"
     CommandResult { stdout },
   )
 }
+
+test "--keys only helps the accented letters that it lists" with scenarios {
+  stdout = """
+    fr:2: options: Options de tracé -> Options de &tracé
+    fr:3: scale: Échelle -> &Échelle
+    fr:4: about: À propos -> À &propos
+    4 labels in 1 menu: 3 to change, 0 without a shortcut.
+
+    """
+  check_run(
+    [
+      ("menus", "[Fichier]\nopen\noptions\nscale\nabout\n"),
+      ("fr", "open = &Ouvrir\noptions = Options de tracé\nscale = Échelle\nabout = À propos\n"),
+    ],
+    "--check --keys é --menus menus fr",
+    CommandResult { exit_code: 1, stdout },
+  )
+}
+
+test "an avoided letter goes to a label that wants it, or that has no other" with scenarios {
+  stdout = """
+    fr:1: line: Lig&ne -> &Ligne
+    fr:2: fold: Pli -> &Pli
+    2 labels in 1 menu: 2 changed, 0 without a shortcut.
+    Released letters: 1 kept, 0 lost.
+
+    """
+  check_run(
+    [
+      ("menus", "[Dessin]\nline\nfold\n"),
+      ("fr", "line = Lig&ne\nfold = Pli\n"),
+      ("old", "line = &Ligne\n"),
+    ],
+    "--avoid ijlgpqy --menus menus --released old fr",
+    CommandResult { stdout },
+  )
+}
