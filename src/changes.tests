@@ -20,7 +20,7 @@ test "a marker can't move to another copy of its letter" {
   expect not is_allowed("&Papier", "Pa&pier") and not is_allowed("&Barbe", "Bar&be")
 }
 
-test "nothing else in a file may change, even on the line of a label that moves" {
+test "only markers may change in a file, even on the line of a label that moves" {
   (from, to) = each(
     ("\u{feff}", ""),
     ("# R&D", "# RD"),
@@ -40,7 +40,7 @@ test "nothing else in a file may change, even on the line of a label that moves"
   expect not is_allowed(from, to)
 }
 
-test "nor may the menus, the pins or the number of files" {
+test "a repair may not change the menus, the pins or the number of files" {
   before = loaded(menus, [original])
   list = each(menus.replace(" pinned", ""), menus.replace("rival", "[N]\nrival"), "[M]\npin pinned")
   expect not only_moves_markers(before, loaded(list, [original]))

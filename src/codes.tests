@@ -48,11 +48,11 @@ fn Sketch.text(self) -> Text {
   led(leads[Int(@lead) % leads.size], codes[Int(@spelling) % codes.size])
 }
 
-test "nor does a run of codes" (sketches: List<Sketch>) {
+test "a run of codes offers no letter" (sketches: List<Sketch>) {
   expect offered(sketches.map(sketch => sketch.text()).join("")) == ""
 }
 
-test "nor do any two variables side by side" {
+test "no two variables side by side offer a letter" {
   pairs = variables.flat_map(first => variables.map(second => first + second))
   expect pairs.filter(wording => offered(wording) != "") == []
 }
@@ -68,7 +68,7 @@ test "the word after a code keeps all its letters" {
   }
 }
 
-test "so does one in lowercase, after a hyphen" {
+test "a lowercase word after a placeholder and a hyphen keeps all its letters" {
   expect offered("{each("%s", "%1", "%2$s", "%.2f", "%1!s!", "$nom", "$(ARG1)")}-bestand")
     == "bestand"
 }
@@ -147,7 +147,7 @@ test "a drawn tag offers no letter if it's common or has an attribute" (tag: Tag
   }
 }
 
-test "nor does a drawn doctype" (case: Case, space: Space) {
+test "a drawn doctype offers no letter" (case: Case, space: Space) {
   rest = each("", " html", ` HTML PUBLIC "-//W3C//DTD HTML 4.0//EN" `).replace(" ", space.text)
   expect offered("<!{case.spell("doctype")}{rest}>Z") == "z"
   expect offered("<!{case.spell("doctypes")}{rest}>").starts_with("doctypes")

@@ -167,7 +167,7 @@ test "no other markers would meet the aims better, in their order" (drawn: Sketc
     == least_shortfall(sketches, avoid, false, [])
 }
 
-test "nor would any others after a release" (sketches: Sketches) {
+test "after a release, no other markers would meet the aims better" (sketches: Sketches) {
   set_time_limit(120s)
   avoid = each("", "rt", "aé")
   var released = ""

@@ -203,7 +203,7 @@ test "a second run changes nothing in a large tangle with a release" {
   expect is_settled_by_one_run(tangle(262_144))
 }
 
-test "nor does it in any other tangle" (seed: u32) {
+test "a second run changes nothing in a drawn tangle with a release" (seed: u32) {
   set_time_limit(120s)
   expect is_settled_by_one_run(tangle(seed))
 }
@@ -230,7 +230,7 @@ test "in a large tangle, avoiding costs no earlier aim, and a second run changes
   expect repair(once, avoiding).after.files == once.files
 }
 
-test "a list of commas and spaces doesn't even lengthen the search" {
+test "avoiding only commas and spaces changes no letter, even in a tangle" {
   set_time_limit(120s)
   before = tangle(17, has_release: false)
   expect repair(before, Preferences("", avoid: ", ")).after.files

@@ -2,8 +2,8 @@ import ./preference { Preferences }
 import ./repair
 import ./samples { loaded }
 
-fn reported(menus: Str, labels: Str, is_saved: Bool = true) -> List<Text> {
-  before = loaded(menus, [labels])
+fn reported(menus: Str, labels: Str, is_saved: Bool = true, released: [Str] = []) -> List<Text> {
+  before = loaded(menus, [labels], released)
   describe(before, repair.repair(before, Preferences("")), is_saved).lines().map(line => copy line)
 }
 
@@ -63,14 +63,9 @@ test "a real tangle cuts the search short, and the report says so" {
   ]
 }
 
-fn reported_after(released: Str, menus: Str, labels: Str) -> List<Text> {
-  before = loaded(menus, [labels], [released])
-  describe(before, repair.repair(before, Preferences("")), true).lines().map(line => copy line)
-}
-
 test "a loss names the first menu in which another label holds the letter against this one" {
   menus = "[L]\nb pinned\n[M]\na\n[N]\nc pinned\na\n[P]\na\nb"
-  expect reported_after("a = &été", menus, "a = É&té\nb = &Écart\nc = &état") == [
+  expect reported(menus, "a = É&té\nb = &Écart\nc = &état", released: ["a = &été"]) == [
     "fr0:1: a: lost released É. Taken by c in [N].",
     "3 labels in 4 menus: 0 changed, 0 without a shortcut.",
     "Released letters: 0 kept, 1 lost.",
@@ -78,7 +73,7 @@ test "a loss names the first menu in which another label holds the letter agains
 }
 
 test "a pin keeps a released letter that it's on, and loses one if it has no marker" {
-  expect reported_after("a = &A\nb = &B", "[M]\na pinned\nb pinned", "a = &A\nb = B") == [
+  expect reported("[M]\na pinned\nb pinned", "a = &A\nb = B", released: ["a = &A\nb = &B"]) == [
     "fr0:2: b: lost released B. It's pinned.",
     "2 labels in 1 menu: 0 changed, 0 without a shortcut.",
     "Released letters: 1 kept, 1 lost.",
@@ -87,7 +82,7 @@ test "a pin keeps a released letter that it's on, and loses one if it has no mar
 
 test "a symbol is taken from a label whose marker was on it, and after that can't be marked" {
   (text, why) = each(("Aide &?", "Taken by b in [M]."), ("&Aide ?", "It can't be marked."))
-  expect reported_after("a = &?", "[M]\na\nb pinned", "a = {text}\nb = &?")
+  expect reported("[M]\na\nb pinned", "a = {text}\nb = &?", released: ["a = &?"])
     .has("fr0:1: a: lost released ?. {why}")
 }
 

@@ -149,7 +149,7 @@ test "a small puzzle gets the cheapest answer that there is" (sketches: Sketches
   expect cost(given, answer.letters) == lowest and not answer.is_doubtful
 }
 
-test "so does a tangled one, whose labels are all open" (seed: u32) {
+test "a small tangle whose labels are all open gets the cheapest answer" (seed: u32) {
   var rng = random.new(seed), labels = List<Label>()
   for _ in 0..7 {
     choices = rng.sample("abcd".char_list(), 3)
