@@ -1,7 +1,7 @@
 // An answer that's being worked out. Pins, and reserved letters that nobody contests, are placed
 // at the start and stay. Any other label that they leave a letter for is open, and can take one
 // that's free in all its menus.
-import ./matching { Total }
+import ./aims { Total }
 import ./puzzle { Choice, Cost, Puzzle }
 
 pub type Board {
@@ -87,10 +87,10 @@ pub fn Board.improve(
   propose: fn([List<Choice>], Total) -> List<Choice?>?,
 ) -> Bool {
   before = labels.map(label => @picks[label])
-  cost = matching.total(before)
+  cost = aims.total(before)
   @release(labels)
   options = labels.map(label => @free_choices(label))
-  if propose(options, cost) is some(after) and matching.total(after) < cost {
+  if propose(options, cost) is some(after) and aims.total(after) < cost {
     @place(labels, after)
     return true
   }

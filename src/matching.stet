@@ -1,41 +1,18 @@
 // Shares out letters among labels that are all visible together.
 import graph
-import ./puzzle { Choice, Cost }
+import ./aims { Aim }
+import ./puzzle { Choice }
 import ./wide_matching
 
-// The labels with no letter, the released letters (negated), the unfamiliar letters, the avoided
-// ones, those that need an extra key, and the sum of the ranks. Tuples compare from the left, so no
-// amount of a later part makes up for an earlier one.
-pub type Total = (Int, Int, Int, Int, Int, Int)
-
-pub fn total(picks: [Choice?]) -> Total {
-  var missing = 0, released = 0, unfamiliar = 0, avoided = 0, extra_keys = 0, ranks = 0
-  for pick in picks {
-    cost = pick?.cost else {
-      missing += 1
-      continue
-    }
-
-    if cost.is_released { released += 1 }
-    if cost.is_unfamiliar { unfamiliar += 1 }
-    if cost.is_avoided { avoided += 1 }
-    if cost.needs_extra_key { extra_keys += 1 }
-    ranks += cost.rank
-  }
-
-  (missing, -released, unfamiliar, avoided, extra_keys, ranks)
-}
-
+// Going without a letter is the heaviest weight there is.
 const no_letter_weight = u32.max_value()
 
-// A matching needs each cost as one number. With a byte for each part, their sums are in the same
-// order as their Totals, for up to 250 picks. Beyond that, the cap still keeps one more letter
-// ahead of all the other parts.
-fn weight(cost: Cost, max_picks: Size) -> u32 {
-  packed = (if cost.is_unfamiliar { 1 << 24 } else { 0 })
-    + (if cost.needs_extra_key { 1 << 16 } else { 0 })
-    + Int(cost.rank)
-  u32(min(packed, Int(no_letter_weight) / (max_picks + 1)))
+// The other three aims fill 32 bits when they have room for this many picks.
+const max_packed_picks = 255
+
+table is_packed(aim: Aim) -> Bool {
+  :any_letter or :released_letter or :unavoided_letter => false
+  :familiar_letter or :one_keystroke or :low_rank      => true
 }
 
 // The cheapest way to pick at most one choice from each list, with no letter picked twice.
@@ -59,18 +36,11 @@ pub fn cheapest(options: [List<Choice>]) -> List<Choice?> {
   wide_matching.cheapest(options, (label, pick) => wide_weight(pick, usual[label], max_picks))
 }
 
-// Sums of these are in the same order as their Totals, for any number of picks. Of two with one
-// Total, the one with more of the usual picks is less.
+// Every aim is weighed, for any number of picks. One more digit after theirs counts the usual
+// picks, so that it only settles ties.
 fn wide_weight(pick: Choice?, usual: Choice?, max_picks: Size) -> i128 {
-  (missing, released, unfamiliar, avoided, extra_key, rank) = total([pick])
-  base = max_picks + 1
-  var packed: i128 = 0
-  for part in [missing, released, unfamiliar, avoided, extra_key] {
-    packed = (packed + part) * base
-  }
-
   is_usual = pick is not none and pick == usual
-  (packed * 256 + rank) * base - (if is_usual { 1 } else { 0 })
+  aims.weight(pick, max_picks, _ => true) * (max_picks + 1) - (if is_usual { 1 } else { 0 })
 }
 
 fn by_assignment(options: [List<Choice>], columns: Map<Char, Size>) -> List<Choice?> {
@@ -78,9 +48,14 @@ fn by_assignment(options: [List<Choice>], columns: Map<Char, Size>) -> List<Choi
   // that.
   var costs = List.filled(options.size * columns.size, no_letter_weight)
   max_picks = min(options.size, columns.size)
+
+  // The cap keeps all the picks together lighter than one missing letter. It's only reached with
+  // over 250 picks, and the later aims may then be mixed.
+  cap = Int(no_letter_weight) / (max_picks + 1)
   for row, choices in options {
     for choice in choices {
-      costs[row * columns.size + columns[choice.letter]] = weight(choice.cost, max_picks)
+      weight = Int(aims.weight(choice, max_packed_picks, is_packed))
+      costs[row * columns.size + columns[choice.letter]] = u32(min(weight, cap))
     }
   }
 
@@ -107,7 +82,7 @@ fn by_flow(options: [List<Choice>], columns: Map<Char, Size>) -> List<Choice?> {
   for row, choices in options {
     for choice in choices {
       edges.push((row, options.size + columns[choice.letter]))
-      costs.push(flow_weight(choice.cost, max_picks))
+      costs.push(flow_weight(choice, max_picks))
     }
   }
 
@@ -125,14 +100,24 @@ fn by_flow(options: [List<Choice>], columns: Map<Char, Size>) -> List<Choice?> {
   picks
 }
 
-// Sums of these are in the same order as their Totals, for up to 250 picks. Beyond that, the cap
-// only mixes the last two parts.
-fn flow_weight(cost: Cost, max_picks: Size) -> u32 {
-  unfamiliar = Int(u32.max_value()) / (max_picks + 3)
-  last_parts = (if cost.needs_extra_key { 1 << 16 } else { 0 }) + Int(cost.rank)
-  u32(
-    (if cost.is_released { 0 } else { unfamiliar * (max_picks + 1) })
-      + (if cost.is_unfamiliar { unfamiliar } else { 0 })
-      + min(last_parts, unfamiliar / (max_picks + 1))
-  )
+// A weight has two parts. The major aims keep their order in a menu of any size. The minor ones get
+// the room that's left, and may be mixed with each other if there are over 250 picks.
+type Part = major | minor | unweighed
+
+table part_of(aim: Aim) -> Part {
+  :any_letter or :unavoided_letter     => :unweighed
+  :released_letter or :familiar_letter => :major
+  :one_keystroke or :low_rank          => :minor
+}
+
+fn flow_weight(choice: Choice, max_picks: Size) -> u32 {
+  // A flow's costs can't be negative, so what a released letter gains is added to all of them.
+  released_gain = max_picks + 1
+  major = aims.weight(choice, max_picks, aim => part_of(aim) == :major) + released_gain
+  heaviest_major = released_gain + 1  // That's an unfamiliar letter that wasn't released.
+
+  // One unit is spared for the minor parts, which all the picks together mustn't fill.
+  unit = Int(u32.max_value()) / (heaviest_major + 1)
+  minor = aims.weight(choice, max_packed_picks, aim => part_of(aim) == :minor)
+  u32(major * unit + min(minor, unit / (max_picks + 1)))
 }

@@ -1,4 +1,5 @@
 import random
+import ./puzzle { Cost }
 
 // A chain of labels, in which each prefers its own letter and can also take the next one. The label
 // in front of them has `first`, and can also take the chain's first letter, which moves them all

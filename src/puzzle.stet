@@ -1,9 +1,9 @@
 // The problem with the text taken out of it, and the rules that an answer has to follow.
 // A label is known by its position, and an answer has a letter or none at each position.
 
-// What it means to give a label some letter, from the most important part to the least.
+// What it means to give a label some letter. aims.stet says how much each part matters.
 pub data Cost {
-  is_released: Bool = false,    // This part is a gain, and the others are losses.
+  is_released: Bool = false,    // The label wants it as its released letter.
   is_unfamiliar: Bool = false,  // The marker isn't on the letter now.
   is_avoided: Bool = false,
   needs_extra_key: Bool = false,

@@ -3,7 +3,8 @@
 // Each label is given one of its menus as a home, and each home is matched by itself. That ignores
 // some clashes, so no real answer can be cheaper. If one of them happens, the search tries both
 // ways out: the visiting label keeps the letter and its neighbors can't have it, or it gives it up.
-import ./matching { Total }
+import ./aims { Total }
+import ./matching
 import ./puzzle { Choice, Menu }
 
 // `picks` is the cheapest answer found, if one beat the cost that was given.
@@ -15,7 +16,7 @@ type Layout { menus: List<Menu>, homes: List<Menu>, home_of: List<Size> }
 type Branch {
   options: List<Frozen<List<Choice>>>,
   picks: List<Choice?>,
-  cost: Total = (0, 0, 0, 0, 0, 0),
+  cost: Total = aims.total([]),
 }
 
 // The menus hold positions in `options`, and every label is in one. The problem is as hard as
@@ -84,7 +85,7 @@ fn Branch.rematch(edit self, layout: Layout, homes: Set<Size>) {
     }
   }
 
-  @cost = matching.total(@picks)
+  @cost = aims.total(@picks)
 }
 
 // Returns a label that clashes in a menu that isn't its home, with its pick.
