@@ -1,8 +1,19 @@
-// A matching for weights that are too wide for the graph library, whose costs have 32 bits.
+// The matcher that weighs every aim, in a menu of any size. Its weights are too wide for the graph
+// library, whose costs have 32 bits.
 //
 // It's the Hungarian method. Labels join one at a time, each by the cheapest chain of moves: it
 // takes a letter, whose holder takes another, until one finds a free letter or goes without.
+import ./aims
 import ./puzzle { Choice }
+
+// Of the cheapest answers, this returns one that has the most picks in common with `usual`.
+pub fn cheapest(options: [List<Choice>], usual: [Choice?], max_picks: Size) -> List<Choice?> {
+  lightest(options, (label, pick) => {
+    // All the usual picks together are worth less than the smallest step of an aim.
+    is_usual = pick is not none and pick == usual[label]
+    aims.weight(pick, max_picks, _ => true) * (max_picks + 1) - (if is_usual { 1 } else { 0 })
+  })
+}
 
 // A label takes this pick, and `cost` is that of the whole chain that leads to it.
 data Move { label: Size, pick: Choice?, cost: i128 }
@@ -16,7 +27,7 @@ data Holder { label: Size, price: i128 = 0 }
 
 // Picks at most one choice from each list, with no letter twice, for the least sum of weights.
 // `weight` is given a label's position and its pick.
-pub fn cheapest(options: [List<Choice>], weight: fn(Size, Choice?) -> i128) -> List<Choice?> {
+fn lightest(options: [List<Choice>], weight: fn(Size, Choice?) -> i128) -> List<Choice?> {
   var matching = Matching { picks: List.filled(options.size, none) }
   for label in 0..options.size {
     (last, takers) = matching.cheapest_chain(label, options, weight)

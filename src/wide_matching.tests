@@ -38,7 +38,7 @@ test "the picks are as cheap as the library's, with weights far beyond 64 bits" 
       .map(letter => Choice { letter, cost: Cost { rank: u8(rng.below(256)) } }),
   )
 
-  picks = cheapest(options, (_, pick) => i128(weight_of(pick) - 100) * Int.max_value())
+  picks = lightest(options, (_, pick) => i128(weight_of(pick) - 100) * Int.max_value())
   letters = picks.filter_map(pick => pick?.letter)
   expect Set.of(letters).size == letters.size and picks.size == options.size
   for label, pick in picks {
