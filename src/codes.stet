@@ -1,10 +1,12 @@
-// Recognizes placeholders, escapes and tags, which aren't shown as they're written. A marker in one
-// of those would break it, and so change the wording.
+// Recognizes codes, which aren't shown as they're written: placeholders, escapes and HTML. A marker
+// in one of those would break it, and so change the wording.
 import unicode
+import ./html
 
 pub const openers = ascii_set(`%${\<`)
 
-// The size of the placeholder, escape or tag that the text starts with, if any.
+// The size of the code that the text starts with, if any. A style, a script or a title is one code,
+// with all that's between its tags.
 pub fn size_at_start(text: Str) -> Size? {
   match text[0] {
     '%' if text.starts_with("%%") => 2
@@ -12,8 +14,7 @@ pub fn size_at_start(text: Str) -> Size? {
     '$' => variable_size(text)
     '{' => braces_size(text)
     '\\' => escape_size(text)
-    '<' if text.starts_with("<!--") => text.find_bytes("-->").map(at => at + 3)
-    '<' if is_tag(text) => hidden_element_size(text) else tag_size(text)
+    '<' => html.hidden_size(text)
     else => none
   }
 }
@@ -56,7 +57,7 @@ fn placeholder_size(text: Str) -> Size {
   }
 
   rest = text[1..]
-  if rest.starts_with("<") and is_tag(rest) { return 1 }
+  if rest.starts_with("<") and html.starts_with_tag(rest) { return 1 }
   argument_size = enclosed_size(rest, '(', ')') else enclosed_size(rest, '<', '>') else 0
   end = rest.skip(argument_size, format_option)
   word = name_at_start(rest[end..])
@@ -115,102 +116,4 @@ fn escape_size(text: Str) -> Size {
 pub fn first_character(text: Str) -> Str {
   character = unicode.first_graphemes(text, 1)
   if character.find_in(openers) is some(at) and at > 0 { character[..at] } else { character }
-}
-
-const tag_part = ascii_set_where(c => c.is_letter() or c.is_digit() or c is '-' | ':')
-
-// These are taken for tags even if nothing closes them.
-const common_tags: List<Text> = [
-  "a", "b", "big", "body", "br", "div", "em", "font", "hr", "html", "i", "li", "nobr", "p", "qt",
-  "span", "strong", "sub", "sup", "td", "th", "tr", "tt", "u", "wbr",
-]
-
-// <Aucun> and <Source> are ordinary labels, so any other tag needs a slash, an attribute or an end
-// tag. Only an end tag tells <color=red> from <x=0>.
-fn is_tag(text: Str) -> Bool {
-  start = if text.get(1) is '/' | '!' { 2 } else { 1 }
-  end = text.skip(start, tag_part)
-  name = text[start..end].lower_ascii()
-  if name.get(0) is not 'a'..='z' { return false }
-  if start == 1 and text.get(end) == '=' { return find_end_tag(text, name) is not none }
-  if not ends_tag_name(text[end..]) { return false }
-  if text.starts_with("<!") { return name == "doctype" }
-  attributes = with_plain_spaces(text[end..].cut('>').0)
-  common_tags.has(name)
-    or text.starts_with("</")
-    or attributes.ends_with("/")
-    or has_attribute(attributes)
-    or find_end_tag(text, name) is not none
-}
-
-// In a tag, a tab, \t, \n or \r counts as a space. \\n doesn't, since its backslash is escaped.
-fn with_plain_spaces(text: Str) -> List<u8> {
-  var plain = copy text.bytes, is_escaped = false
-  for at, byte in text.bytes {
-    if byte == '\t' { plain[at] = ' ' }
-    if is_escaped and byte is 't' | 'n' | 'r' { plain[at - 1..at + 1].fill(' ') }
-    is_escaped = byte == '\\' and not is_escaped
-  }
-
-  plain
-}
-
-fn ends_tag_name(rest: Str) -> Bool {
-  with_plain_spaces(rest.first_bytes(2)).get(0) is '>' | '/' | ' '
-}
-
-// Where the first end tag with this name starts.
-fn find_end_tag(text: Str, name: Str) -> Size? {
-  var end: Size = 0
-  loop {
-    start = end + try text[end..].find_bytes("</")
-    end = text.skip(start + 2, tag_part)
-    has_name = text[start + 2..end].equals_no_case_ascii(name)
-    if has_name and ends_tag_name(text[end..]) {
-      return if text[end..].has('>') { start } else { none }
-    }
-  }
-}
-
-const space_or_equals = ascii_set_where(c => c.is_space() or c == '=')
-
-// An = comes after a word. The one in <Echelle = 1> only comes after the name.
-fn has_attribute(after_name: [u8]) -> Bool {
-  first_word = after_name.skip(0, space_or_equals)
-  after_name[first_word..].has('=')
-}
-
-const before_quote = ascii_set(` \`)
-
-fn ends_with_equals(text: Str) -> Bool {
-  with_plain_spaces(text).trim_chars(before_quote).ends_with("=")
-}
-
-// A > in an attribute's quotes doesn't end the tag.
-fn tag_size(text: Str) -> Size? {
-  var quote: u8? = none, last_quote_at: Size = 0
-  for at, byte in text.bytes {
-    if quote is some(open) {
-      if byte == open { quote = none }
-    } else if byte == '>' {
-      return at + 1
-    } else if byte is '"' | '\'' {
-      if ends_with_equals(text[last_quote_at..at]) { quote = byte }
-      last_quote_at = at
-    }
-  }
-
-  text.find('>').map(at => at + 1)  // If there is one, a quote was left open.
-}
-
-// What's between one of these and its end tag isn't shown.
-const hiding_tags: List<Text> = ["script", "style", "title"]
-
-// The size of a style, a script or a title, with both of its tags.
-fn hidden_element_size(text: Str) -> Size? {
-  name = text[1..text.skip(1, tag_part)].lower_ascii()
-  if not hiding_tags.has(name) { return none }
-  content_at = try tag_size(text)
-  end_tag_at = content_at + try find_end_tag(text[content_at..], name)
-  end_tag_at + try tag_size(text[end_tag_at..])
 }

@@ -1,6 +1,7 @@
 // Finds the characters of a label's wording that can carry a marker.
 import unicode
 import ./codes
+import ./html
 
 // A character that's always on the screen. `at` is its offset, and `letter` is its shortcut.
 pub data Spot { at: Size, letter: Char, place: Place }
@@ -32,7 +33,7 @@ pub fn spots(wording: Str) -> List<Spot> {
     letter = letter_of(character)
     is_word_part = unicode.is_letter(letter) or unicode.is_digit(letter)
     is_visible = is_word_part or unicode.is_punctuation_or_symbol(letter)
-    if is_visible and letter != '&' and not is_entity_name(rest) {
+    if is_visible and letter != '&' and not html.is_entity_name(rest) {
       is_typed = is_word_part and not needs_input_method(letter)
       place: Place = if not is_typed {
         :symbol
@@ -56,13 +57,4 @@ pub fn spots(wording: Str) -> List<Spot> {
 // wide, and their half-width forms.
 fn needs_input_method(letter: Char) -> Bool {
   unicode.char_width(letter) != 1 or letter is '\u{ff61}'..='\u{ffdc}'
-}
-
-const entity_part = ascii_set_where(c => c.is_letter() or c.is_digit() or c == '#')
-const longest_entity_name = 31
-
-// An & before this text would make an HTML entity, such as &nbsp; or &#160;.
-pub fn is_entity_name(text: Str) -> Bool {
-  end = text.first_bytes(longest_entity_name).skip(0, entity_part)
-  end > 1 and text.get(end) == ';'
 }

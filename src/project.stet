@@ -1,4 +1,5 @@
 // The label files and the list of menus, read together and checked against each other.
+import ./html
 import ./label_file { Entry }
 import ./letters { Spot }
 import ./marker
@@ -200,7 +201,7 @@ fn read_label(file: Size, entry: Entry) -> Label {
 
   unmarked = marker.read(entry.text)
   wording = unmarked.wording.utf8() else panic("taking out ampersands leaves valid UTF-8")
-  if unmarked.marks.any(at => letters.is_entity_name(wording[at..])) { fail Mistake.entity }
+  if unmarked.marks.any(at => html.is_entity_name(wording[at..])) { fail Mistake.entity }
   marked: Spot? = match unmarked.marks {
     [] => none
     [at] => letters.spots(wording).first_where(spot => spot.at == at) else fail Mistake.misplaced
