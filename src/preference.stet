@@ -1,9 +1,8 @@
 // Says which letters a label could have, and how good each is.
 import unicode
 import ./letters { Spot }
-import ./project { Label, Project }
+import ./project { Label }
 import ./puzzle { Cost }
-import ./rules
 
 pub type Preferences {
   extra_keys: Set<Char>,            // these take one keystroke, as a to z and the digits do
@@ -79,28 +78,4 @@ pub fn candidates(label: Label, preferences: Preferences) -> List<Candidate> {
 fn starts_minor_word(wording: Str, spots: [Spot]) -> Bool {
   is_long = spots.size >= 3 and spots[1..3].all(spot => spot.place == :inside_word)
   not is_long and wording[spots[0].at..].chars.first() is some(first) and unicode.is_lower(first)
-}
-
-// Checks that no avoided letter was chosen for a label while another of its letters is free.
-pub fn avoids_letters(before: Project, after: Project, avoided: Set<Char>) -> Bool {
-  claim if result { rules.avoids_letters(before, after, avoided) }
-
-  given = after.letters()
-  is_last_resort = List.filled_by(
-    before.labels.size,
-    at => given[at] is some(letter)
-      and avoided.has(letter)
-      and before.labels[at].letter() != letter
-      and before.labels[at].wanted() != letter,
-  )
-  taken = puzzle.blocked(after.menus, given, is_last_resort)
-  for at, label in before.labels {
-    if not is_last_resort[at] { continue }
-    has_no_other = letters.spots(label.wording).all(
-      spot => spot.place == :symbol or avoided.has(spot.letter) or taken.has((at, spot.letter))
-    )
-    if not has_no_other { return false }
-  }
-
-  true
 }

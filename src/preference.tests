@@ -178,18 +178,3 @@ test "after a release, no other markers would meet the aims better" (sketches: S
   marks = repaired_marks(sketches, avoid, [released])
   expect shortfall(sketches, avoid, marks) == least_shortfall(sketches, avoid, true, [])
 }
-
-test "the check refuses an avoided letter that was chosen over a free one" {
-  (was, shipped, other, is_accepted) = each(
-    ("Lin", "", "N&om", false),
-    ("Li&n", "Li&n", "N&om", false),
-    ("&Lin", "", "N&om", true),
-    ("Lin", "&Lin", "N&om", true),
-    ("Lin", "", "&Nom", true),
-  )
-
-  menus = "[M]\na\n[N]\na\nb"
-  before = loaded(menus, ["a = {was}…\nb = Nom"], ["a = {shipped}"])
-  after = loaded(menus, ["a = &Lin…\nb = {other}"], ["a = {shipped}"])
-  expect avoids_letters(before, after, Set.of(['i', 'l'])) == is_accepted
-}

@@ -1,6 +1,6 @@
 // Turns a project into one whose shortcuts work.
 import unicode
-import ./changes
+import ./check
 import ./label_file { Entry }
 import ./letters
 import ./marker
@@ -36,9 +36,7 @@ pub fn repair(before: Project, preferences: Preferences) -> Repair {
 
   // The new files are read back, so that what's checked is what will be saved.
   after = with_letters(before, preferences, answer.letters)
-  if not given.accepts(after.letters())
-      or not changes.only_moves_markers(before, after)
-      or not preference.avoids_letters(before, after, preferences.avoided) {
+  if not check.accepts(given, before, after, preferences.avoided) {
     panic("the new files follow the rules")
   }
 

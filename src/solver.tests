@@ -1,4 +1,5 @@
 import random
+import ./check { accepts_letters }
 import ./puzzle { Choice, Cost, Label }
 
 // A label whose letters are given from the best to the worst.
@@ -17,7 +18,7 @@ fn label(choices: Str, letter: Char? = none, is_pinned: Bool = false) -> Label {
 fn solved(labels: [Label], menus: [List<Size>]) -> Text {
   given = Puzzle { labels, menus }
   letters = solve(given).letters
-  expect given.accepts(letters)
+  expect accepts_letters(given, letters)
   letters.map(letter => "{letter else '-'}").join("")
 }
 
@@ -77,7 +78,7 @@ fn has_clashing_pins(given: Puzzle) -> Bool {
 
 test "an answer follows the rules, unless the pins make that impossible" (sketches: Sketches) {
   given = drawn(sketches)
-  expect given.accepts(solve(given).letters) == not has_clashing_pins(given)
+  expect accepts_letters(given, solve(given).letters) == not has_clashing_pins(given)
 }
 
 test "letters move in a chain of menus to make room at its end" {
@@ -161,7 +162,8 @@ test "a small tangle whose labels are all open gets the cheapest answer" (seed: 
   menus = everyone.map(at => Set.of(rng.sample(everyone, 2) + [at]).keys())
   given = Puzzle { labels, menus }
   answer = solve(given)
-  expect given.accepts(answer.letters) and cost(given, answer.letters) == lowest_cost(given, [])
+  expect accepts_letters(given, answer.letters)
+    and cost(given, answer.letters) == lowest_cost(given, [])
 }
 
 // Each label has a hidden letter that would work, and three others that it prefers.
@@ -193,7 +195,9 @@ test "every label gets a letter in a hundred tight menus that share labels" {
   set_time_limit(120s)
   given = with_hidden_answer(each(0..3), 100)
   answer = solve(given)
-  expect given.accepts(answer.letters) and not answer.letters.has(none) and not answer.is_doubtful
+  expect accepts_letters(given, answer.letters)
+    and not answer.letters.has(none)
+    and not answer.is_doubtful
 }
 
 // A ring of 800 knots is too long to search as a whole. In each, the third label only keeps its x
@@ -235,7 +239,7 @@ test "no letter is left free in a crowded tangle" {
   everyone = List.filled_by(400, at => Size(at))
   menus = everyone.map(at => Set.of(rng.sample(everyone, 2) + [at]).keys())
   given = Puzzle { labels, menus }
-  expect given.accepts(solve(given).letters)
+  expect accepts_letters(given, solve(given).letters)
 }
 
 // Every two labels share a menu, and there's a letter too few. No single menu shows that.
@@ -249,7 +253,7 @@ test "the search gives up on a hopeless tangle, and says so" {
 
   given = Puzzle { labels, menus }
   answer = solve(given)
-  expect given.accepts(answer.letters) and answer.is_doubtful
+  expect accepts_letters(given, answer.letters) and answer.is_doubtful
   expect answer.letters.count(letter => letter is none) == 1
 }
 
@@ -297,7 +301,7 @@ test "no label in a large tangle lacks a letter whose holders could step aside" 
   set_time_limit(120s)
   given = with_common_labels(seed)
   letters = solve(given).letters
-  expect given.accepts(letters)
+  expect accepts_letters(given, letters)
   for at, each in given.labels {
     if letters[at] is none {
       expect not each.choices.any(choice => can_step_aside(given, letters, at, choice.letter))
