@@ -1,5 +1,6 @@
 import random
 import ./samples { loaded }
+import ./source { Refusal }
 
 // Repairs one menu, whose labels are given with a | between them. A label that ends in ! is pinned.
 fn repaired(labels: Str, keys: Str = "", released: Str? = none, avoid: Str = "") -> Text {
