@@ -1,6 +1,5 @@
 // The check before saving. Nothing is proved about the search or the rewriting of files, so all
 // that a repair guarantees comes from here.
-import ./letters
 import ./marker
 import ./project { Project }
 import ./puzzle { Label, Menu, Puzzle, clashes, clashing, has_letter, is_taken }
@@ -173,9 +172,8 @@ fn avoids_letters(before: Project, after: Project, avoided: Set<Char>) -> Bool {
   taken = blocked(after.menus, given, is_last_resort)
   for at, label in before.labels {
     if not is_last_resort[at] { continue }
-    has_no_other = letters.spots(label.wording).all(
-      spot => spot.place == :symbol or avoided.has(spot.letter) or taken.has((at, spot.letter))
-    )
+    has_no_other =
+      label.markable_letters().all(letter => avoided.has(letter) or taken.has((at, letter)))
     if not has_no_other { return false }
   }
 

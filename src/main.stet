@@ -161,7 +161,7 @@ fn run(options: Options) -> Outcome {
   }
 
   has_unsaved_changes = options.check and after.files != before.files
-  if has_unsaved_changes or after.labels.any(report.lacks_shortcut) {
+  if has_unsaved_changes or after.labels.any(label => label.lacks_shortcut()) {
     :needs_work
   } else {
     :all_well

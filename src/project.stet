@@ -19,15 +19,24 @@ pub data Label {
 
 pub fn Label.letter(self) -> Char? { @marked?.letter }
 
+pub fn Label.lacks_shortcut(self) -> Bool {
+  claim result == rules.lacks_shortcut(self)
+
+  @letter() is none and not @is_pinned
+}
+
+// The letters that a new marker could go on, in the order of the wording, with any repeats.
+pub fn Label.markable_letters(self) -> List<Char> {
+  letters.spots(@wording).filter_map(spot => if spot.place == :symbol { none } else { spot.letter })
+}
+
 // Its released letter, if it isn't pinned, and its marker is on that letter or could go on it.
 pub fn Label.wanted(self) -> Char? {
   claim every char: Char { (result == char) == rules.wants(self, char) }
 
   letter = try @released
   if @is_pinned { return none }
-  can_mark = @letter() == letter
-    or letters.spots(@wording).any(spot => spot.letter == letter and spot.place != :symbol)
-  if can_mark { letter } else { none }
+  if @letter() == letter or @markable_letters().has(letter) { letter } else { none }
 }
 
 // Only `load` makes one, so its labels are always the ones that its files hold.

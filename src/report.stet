@@ -2,16 +2,9 @@
 // which menus are crowded.
 import printf
 import unicode
-import ./letters
 import ./project { Label, Project }
 import ./repair { Repair }
 import ./rules
-
-pub fn lacks_shortcut(label: Label) -> Bool {
-  claim result == rules.lacks_shortcut(label)
-
-  label.letter() is none and not label.is_pinned
-}
 
 // The line starts as in "fr:12: file.open: no shortcut".
 spec fn names_lack(line: [u8], given: Project, label: Label) -> Bool {
@@ -177,13 +170,6 @@ fn takers_of_released(given: Project) -> Map<Size, Text> {
   takers
 }
 
-// The letters that a label could be given, in the order of its wording.
-fn own_letters(label: Label) -> List<Char> {
-  Set.of(
-    letters.spots(label.wording).filter(spot => spot.place != :symbol).map(spot => spot.letter)
-  ).keys()
-}
-
 // One line for each label that lacks a shortcut, which names the holder of each of its letters.
 fn explain_lacks(given: Project) -> List<Text> {
   claim result.size == given.labels.count(label => rules.lacks_shortcut(label))
@@ -196,8 +182,8 @@ fn explain_lacks(given: Project) -> List<Text> {
   var reasons = Map<(Size, Char), Text>()
   for menu, members in given.menus {
     holders = holders_in(given, members)
-    for at in members.filter(each => lacks_shortcut(given.labels[each])) {
-      for letter in own_letters(given.labels[at]) {
+    for at in members.filter(each => given.labels[each].lacks_shortcut()) {
+      for letter in given.labels[at].markable_letters() {
         holder = holders.get(letter) else continue
         _ = reasons.get_or_insert_by((at, letter), () => {
           "{unicode.upper_char(letter)} by {given.labels[holder].entry.key} in [{given.menu_names[menu]}]"
@@ -208,8 +194,8 @@ fn explain_lacks(given: Project) -> List<Text> {
 
   var lines = List<Text>()
   for at, label in given.labels {
-    if not lacks_shortcut(label) { continue }
-    taken = own_letters(label).map(
+    if not label.lacks_shortcut() { continue }
+    taken = Set.of(label.markable_letters()).map(
       letter => reasons.get((at, letter)) else panic("a label with a free letter has a shortcut")
     )
     why = if taken.is_empty() { "It has no letter to mark." } else { "Taken: {taken.join(", ")}." }
@@ -224,7 +210,7 @@ fn explain_lacks(given: Project) -> List<Text> {
 // A menu is crowded if one of its labels has letters, and can't use any.
 fn crowded_menus(given: Project) -> List<Text> {
   is_crowded_out =
-    given.labels.map(label => lacks_shortcut(label) and not own_letters(label).is_empty())
+    given.labels.map(label => label.lacks_shortcut() and not label.markable_letters().is_empty())
   var lines = List<Text>()
   for menu, members in given.menus {
     keys = members.filter(at => is_crowded_out[at]).map(at => given.labels[at].entry.key)
