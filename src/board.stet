@@ -14,16 +14,11 @@ pub type Board {
 }
 
 pub fn Board.new(given: Puzzle) -> Board {
-  var menus_of = List.filled(given.labels.size, List<Size>())
-  for menu, labels in given.menus {
-    for label in labels { menus_of[label].push(menu) }
-  }
-
   var board = Board {
     puzzle: given,
     picks: List.filled(given.labels.size, none),
     open_labels: List.filled(given.menus.size, List<Size>()),
-    menus_of,
+    menus_of: puzzle.menus_by_label(given.menus, given.labels.size),
     is_open: List.filled(given.labels.size, false),
     holders: List.filled(given.menus.size, Map<Char, Size>()),
   }

@@ -31,6 +31,16 @@ pub fn Puzzle.reserved(self) -> List<Char?> {
   })
 }
 
+// The positions of the menus that each label is in, in order.
+pub fn menus_by_label(menus: [Menu], label_count: Size) -> List<List<Size>> {
+  var found = List.filled(label_count, List<Size>())
+  for menu, labels in menus {
+    for label in labels { found[label].push(menu) }
+  }
+
+  found
+}
+
 // Another label has this letter, and is visible together with this one.
 pub spec fn is_taken(menus: [Menu], letters: [Char?], label: Int, letter: Char) -> Bool {
   any menu in menus {

@@ -3,6 +3,7 @@
 import printf
 import unicode
 import ./project { Label, Project }
+import ./puzzle
 import ./repair { Repair }
 import ./rules
 
@@ -64,8 +65,9 @@ pub fn describe(before: Project, repaired: Repair, is_saved: Bool) -> Text {
   after = repaired.after
   var lines = changes(before, after)
   changed = lines.size
-  losses = explain_losses(before, after)
-  lacks = explain_lacks(after)
+  holders = Holders(after)
+  losses = explain_losses(before, after, holders)
+  lacks = explain_lacks(after, holders)
   lines += losses + lacks + crowded_menus(after)
   if repaired.is_doubtful {
     lines.push("The menus are too tangled to try every arrangement, so a better one may exist.")
@@ -111,27 +113,52 @@ fn changes(before: Project, after: Project) -> List<Text> {
   for at, label in after.labels {
     was = before.labels[at].entry.text
     if label.entry.text != was {
-      lines.push("{after.locate(label)}: {label.entry.key}: {was} -> {label.entry.text}")
+      lines.push(line_about(after, label, "{was} -> {label.entry.text}"))
     }
   }
 
   lines
 }
 
-// The label that has each letter of a menu.
-fn holders_in(given: Project, members: [Size]) -> Map<Char, Size> {
-  Map.of_pairs(members.filter_map(at => given.labels[at].letter().map(letter => (letter, at))))
+fn line_about(given: Project, label: Label, message: Str) -> Text {
+  "{given.locate(label)}: {label.entry.key}: {message}"
+}
+
+// Looks up who has a letter that a label could have used.
+type Holders {
+  project: read Project,
+  by_menu: List<Map<Char, Size>>,
+  menus_of: List<List<Size>>,  // for each label
+}
+
+fn Holders.new(project: Project) -> Holders {
+  by_menu = project.menus.map(
+    members => Map.of_pairs(
+      members.filter_map(at => project.labels[at].letter().map(letter => (letter, at)))
+    )
+  )
+
+  Holders { project, by_menu, menus_of: puzzle.menus_by_label(project.menus, project.labels.size) }
+}
+
+// Names the holder in the first of this label's menus that has one, as in "file.save in [Fichier]".
+fn Holders.name(self, label: Size, letter: Char) -> Text? {
+  for menu in @menus_of[label] {
+    holder = @by_menu[menu].get(letter) else continue
+    return "{@project.labels[holder].entry.key} in [{@project.menu_names[menu]}]"
+  }
+
+  none
 }
 
 // One line for each label that ends without its released letter, which says why.
-fn explain_losses(before: Project, after: Project) -> List<Text> {
+fn explain_losses(before: Project, after: Project, holders: Holders) -> List<Text> {
   claim every at, label in before.labels {
     if label.released is some(letter) and after.labels.get(at)?.marked?.letter != letter {
       any line in result { names_loss(line, before, label, letter) }
     }
   }
 
-  takers = takers_of_released(after)
   var lines = List<Text>()
   for at, label in before.labels {
     letter = label.released else continue
@@ -141,37 +168,19 @@ fn explain_losses(before: Project, after: Project) -> List<Text> {
     } else if label.wanted() is none {
       "It can't be marked."
     } else {
-      taker = takers.get(at) else panic("a label has the letter that it wants, if that's free")
-      "Taken by {taker}."
+      holder =
+        holders.name(at, letter) else panic("a label has the letter that it wants, if that's free")
+      "Taken by {holder}."
     }
 
-    lines.push(
-      "{before.locate(label)}: {label.entry.key}: lost released {unicode.upper_char(letter)}. {why}"
-    )
+    lines.push(line_about(before, label, "lost released {unicode.upper_char(letter)}. {why}"))
   }
 
   lines
 }
 
-// For each label, the other label that has its released letter, in the first menu where one does.
-fn takers_of_released(given: Project) -> Map<Size, Text> {
-  var takers = Map<Size, Text>()
-  for menu, members in given.menus {
-    holders = holders_in(given, members)
-    for at in members {
-      letter = given.labels[at].released else continue
-      holder = holders.get(letter) else continue
-      if holder != at and not takers.has(at) {
-        takers.put(at, "{given.labels[holder].entry.key} in [{given.menu_names[menu]}]")
-      }
-    }
-  }
-
-  takers
-}
-
 // One line for each label that lacks a shortcut, which names the holder of each of its letters.
-fn explain_lacks(given: Project) -> List<Text> {
+fn explain_lacks(given: Project, holders: Holders) -> List<Text> {
   claim result.size == given.labels.count(label => rules.lacks_shortcut(label))
   claim every label in given.labels {
     if rules.lacks_shortcut(label) {
@@ -179,29 +188,16 @@ fn explain_lacks(given: Project) -> List<Text> {
     }
   }
 
-  var reasons = Map<(Size, Char), Text>()
-  for menu, members in given.menus {
-    holders = holders_in(given, members)
-    for at in members.filter(each => given.labels[each].lacks_shortcut()) {
-      for letter in given.labels[at].markable_letters() {
-        holder = holders.get(letter) else continue
-        _ = reasons.get_or_insert_by((at, letter), () => {
-          "{unicode.upper_char(letter)} by {given.labels[holder].entry.key} in [{given.menu_names[menu]}]"
-        })
-      }
-    }
-  }
-
   var lines = List<Text>()
   for at, label in given.labels {
     if not label.lacks_shortcut() { continue }
-    taken = Set.of(label.markable_letters()).map(
-      letter => reasons.get((at, letter)) else panic("a label with a free letter has a shortcut")
-    )
+    taken = Set.of(label.markable_letters()).map(letter => {
+      holder = holders.name(at, letter) else panic("a label with a free letter has a shortcut")
+      "{unicode.upper_char(letter)} by {holder}"
+    })
+
     why = if taken.is_empty() { "It has no letter to mark." } else { "Taken: {taken.join(", ")}." }
-    lines.push(
-      "{given.locate(label)}: {label.entry.key}: no shortcut for \"{label.wording}\". {why}"
-    )
+    lines.push(line_about(given, label, "no shortcut for \"{label.wording}\". {why}"))
   }
 
   lines
