@@ -2,7 +2,7 @@
 // at the start and stay. Any other label that they leave a letter for is open, and can take one
 // that's free in all its menus.
 import ./aims { Total }
-import ./puzzle { Choice, Cost, Puzzle }
+import ./puzzle { Choice, Cost, Puzzle, clashing, menus_by_label }
 
 pub type Board {
   puzzle: read Puzzle,
@@ -13,20 +13,20 @@ pub type Board {
   holders: List<Map<Char, Size>>,              // for each menu
 }
 
-pub fn Board.new(given: Puzzle) -> Board {
+pub fn Board.new(puzzle: Puzzle) -> Board {
   var board = Board {
-    puzzle: given,
-    picks: List.filled(given.labels.size, none),
-    open_labels: List.filled(given.menus.size, List<Size>()),
-    menus_of: puzzle.menus_by_label(given.menus, given.labels.size),
-    is_open: List.filled(given.labels.size, false),
-    holders: List.filled(given.menus.size, Map<Char, Size>()),
+    puzzle,
+    picks: List.filled(puzzle.labels.size, none),
+    open_labels: List.filled(puzzle.menus.size, List<Size>()),
+    menus_of: menus_by_label(puzzle.menus, puzzle.labels.size),
+    is_open: List.filled(puzzle.labels.size, false),
+    holders: List.filled(puzzle.menus.size, Map<Char, Size>()),
   }
 
-  reserved = given.reserved()
-  contested = puzzle.clashing(given.menus, reserved)
+  reserved = puzzle.reserved()
+  contested = clashing(puzzle.menus, reserved)
   var unplaced = List<Size>()
-  for at, label in given.labels {
+  for at, label in puzzle.labels {
     if label.is_pinned or reserved[at] is not none and not contested.has(at) {
       board.place([at], [reserved[at].map(letter => Choice { letter, cost: Cost {} })])
     } else {

@@ -59,13 +59,16 @@ pub fn accepts_letters(puzzle: Puzzle, answer: [Char?]) -> Bool {
   true
 }
 
-// The letters that have to be taken by others, for a label to end with `given`.
-fn letters_passed_over(puzzle: Puzzle, label: Label, given: Char?) -> List<Char> {
+// The letters that have to be taken by others, for a label to end with `final_letter`.
+fn letters_passed_over(puzzle: Puzzle, label: Label, final_letter: Char?) -> List<Char> {
   var letters = List<Char>()
-  if given is none and not label.is_pinned { letters = label.choices.map(choice => choice.letter) }
-  if puzzle.has_release and (label.wanted is none or given != label.wanted) {
+  if final_letter is none and not label.is_pinned {
+    letters = label.choices.map(choice => choice.letter)
+  }
+
+  if puzzle.has_release and (label.wanted is none or final_letter != label.wanted) {
     if label.wanted is some(letter) { letters.push(letter) }
-    if label.letter is some(letter) and letter != given { letters.push(letter) }
+    if label.letter is some(letter) and letter != final_letter { letters.push(letter) }
   }
 
   letters
@@ -161,15 +164,15 @@ fn shows_the_same(was: [u8], now: [u8]) -> Bool {
 fn avoids_letters(before: Project, after: Project, avoided: Set<Char>) -> Bool {
   claim if result { rules.avoids_letters(before, after, avoided) }
 
-  given = after.letters()
+  final_letters = after.letters()
   is_last_resort = List.filled_by(
     before.labels.size,
-    at => given[at] is some(letter)
+    at => final_letters[at] is some(letter)
       and avoided.has(letter)
       and before.labels[at].letter() != letter
       and before.labels[at].wanted() != letter,
   )
-  taken = blocked(after.menus, given, is_last_resort)
+  taken = blocked(after.menus, final_letters, is_last_resort)
   for at, label in before.labels {
     if not is_last_resort[at] { continue }
     has_no_other =

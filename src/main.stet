@@ -49,15 +49,15 @@ claim never uses files except [
 claim never uses file_changes.Snapshot.replace_if_unchanged except [run]
 
 // These are the files that the command line names, in its order, as they were read.
-spec fn was_read(options: Options, given: Project) -> Bool {
+spec fn was_read(options: Options, project: Project) -> Bool {
   (any io.read(path, _) returned bytes {
-    path == options.menus.path() and bytes == given.menu_list.bytes
+    path == options.menus.path() and bytes == project.menu_list.bytes
   })
-    and are_contents_of(options.released, given.released_files)
-    and given.files.size == options.files.size
+    and are_contents_of(options.released, project.released_files)
+    and project.files.size == options.files.size
     and every at, file in options.files {
       any file_changes.snapshot(path, _) returned seen {
-        path == file.path() and seen.bytes == given.files[at].bytes
+        path == file.path() and seen.bytes == project.files[at].bytes
       }
     }
 }
@@ -74,8 +74,8 @@ spec fn was_saved(file: cli.File, repaired: Source) -> Bool {
   }
 }
 
-spec fn has_lack(given: Project) -> Bool {
-  any label in given.labels { rules.lacks_shortcut(label) }
+spec fn has_lack(project: Project) -> Bool {
+  any label in project.labels { rules.lacks_shortcut(label) }
 }
 
 spec fn needs_work(before: Project, after: Project, only_checks: Bool) -> Bool {
@@ -87,14 +87,14 @@ fn run(options: Options) -> Outcome {
 
   // One repair is made, of the files that were named.
   claim repair.repair.calls.size <= 1
-  claim before repair.repair(given, _) { was_read(options, given) }
+  claim before repair.repair(project, _) { was_read(options, project) }
 
   // A file is only replaced by its own repair, if that's different and nobody has edited it.
   claim before file_changes.Snapshot.replace_if_unchanged(seen, path, bytes) {
-    any repair.repair(given, _) returned checked {
+    any repair.repair(project, _) returned checked {
       any at, file in options.files {
         path == file.path()
-          and seen.bytes == given.files.get(at)?.bytes
+          and seen.bytes == project.files.get(at)?.bytes
           and bytes == checked.after.files.get(at)?.bytes
           and seen.bytes != bytes
       }
@@ -103,10 +103,10 @@ fn run(options: Options) -> Outcome {
 
   // Unless the run fails or only checks, every file that has to change is saved.
   claim if succeeds and not options.check {
-    any repair.repair(given, _) returned checked {
+    any repair.repair(project, _) returned checked {
       every at, file in options.files {
         checked.after.files.get(at) is some(repaired)
-          and (repaired.bytes == given.files.get(at)?.bytes or was_saved(file, repaired))
+          and (repaired.bytes == project.files.get(at)?.bytes or was_saved(file, repaired))
       }
     }
   }
@@ -123,17 +123,17 @@ fn run(options: Options) -> Outcome {
 
   // It also names each released letter that a label ends without.
   claim if succeeds and result != :write_failed {
-    any repair.repair(given, _) returned checked {
-      io.printed() is some(out) and report.names_every_loss(out, given, checked.after)
+    any repair.repair(project, _) returned checked {
+      io.printed() is some(out) and report.names_every_loss(out, project, checked.after)
     }
   }
 
   // If it wasn't lost, the outcome says whether there's work left to do.
   claim if succeeds {
     result == :write_failed and io.write_stdout failed _
-      or any repair.repair(given, _) returned checked {
+      or any repair.repair(project, _) returned checked {
         result
-          == if needs_work(given, checked.after, options.check) {
+          == if needs_work(project, checked.after, options.check) {
             Outcome.needs_work
           } else {
             Outcome.all_well
@@ -221,8 +221,8 @@ fn is_menus_repeated() -> Bool {
 fn main() -> u8 {
   // A command line that's accepted is run once, as it was given.
   claim run.calls.size == 1 or cli.read<Options> failed _ or is_menus_repeated returned true
-  claim before run(given) {
-    any cli.read<Options>(_, _, _, _, _) returned read { identical(read, given) }
+  claim before run(used) {
+    any cli.read<Options>(_, _, _, _, _) returned read { identical(read, used) }
   }
 
   // A label without a shortcut gives exit code 1, unless a file or the report couldn't be written.

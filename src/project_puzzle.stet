@@ -7,29 +7,29 @@ import ./rules
 
 // The puzzle has the project's menus, letters, pins and wants, and offers every letter that can be
 // marked.
-spec fn is_puzzle_of(given: Project, made: Puzzle) -> Bool {
-  made.menus == given.menus
-    and made.has_release == not given.released_files.is_empty()
-    and made.labels.size == given.labels.size
-    and every at, label in given.labels {
-      made.labels[at].letter == label.marked?.letter
-        and made.labels[at].is_pinned == label.is_pinned
+spec fn is_puzzle_of(project: Project, puzzle: Puzzle) -> Bool {
+  puzzle.menus == project.menus
+    and puzzle.has_release == not project.released_files.is_empty()
+    and puzzle.labels.size == project.labels.size
+    and every at, label in project.labels {
+      puzzle.labels[at].letter == label.marked?.letter
+        and puzzle.labels[at].is_pinned == label.is_pinned
         and (every letter: Char {
-          (made.labels[at].wanted == letter) == rules.wants(label, letter)
+          (puzzle.labels[at].wanted == letter) == rules.wants(label, letter)
         })
         and if letters.spots(label.wording) returns spots {
           every spot in spots {
             spot.place == :symbol
-              or any choice in made.labels[at].choices { choice.letter == spot.letter }
+              or any choice in puzzle.labels[at].choices { choice.letter == spot.letter }
           }
         }
     }
 }
 
-pub fn puzzle_of(given: Project, preferences: Preferences) -> Puzzle {
-  claim is_puzzle_of(given, result)
+pub fn puzzle_of(project: Project, preferences: Preferences) -> Puzzle {
+  claim is_puzzle_of(project, result)
 
-  labels = given.labels.map(label => puzzle.Label {
+  labels = project.labels.map(label => puzzle.Label {
     letter: label.letter(),
     is_pinned: label.is_pinned,
     choices: preference.candidates(label, preferences)
@@ -37,5 +37,5 @@ pub fn puzzle_of(given: Project, preferences: Preferences) -> Puzzle {
     wanted: label.wanted(),
   })
 
-  Puzzle { labels, menus: given.menus, has_release: given.has_release() }
+  Puzzle { labels, menus: project.menus, has_release: project.has_release() }
 }

@@ -7,16 +7,16 @@ import ./puzzle { Puzzle }
 import ./rewrite
 import ./solver { Answer }
 
-pub fn find_answer(before: Project, preferences: Preferences, given: Puzzle) -> Answer {
+pub fn find_answer(before: Project, preferences: Preferences, puzzle: Puzzle) -> Answer {
   if preferences.avoided.is_empty() {
-    return settled_answer(before, preferences, given, solver.solve(given))
+    return settled_answer(before, preferences, puzzle, solver.solve(puzzle))
   }
 
   // A search that's cut short can end anywhere. Starting from the usual answer, it can't give up an
   // earlier aim for the sake of avoiding, or cast doubt on a lack that was certain.
   plain = preferences.avoiding_nothing()
   usual = find_answer(before, plain, puzzle_of(before, plain))
-  found = settled_answer(before, preferences, given, solver.solve_from(given, usual.letters))
+  found = settled_answer(before, preferences, puzzle, solver.solve_from(puzzle, usual.letters))
   Answer { ..found, is_doubtful: found.is_doubtful and usual.is_doubtful }
 }
 
@@ -26,7 +26,7 @@ pub fn find_answer(before: Project, preferences: Preferences, given: Puzzle) -> 
 fn settled_answer(
   before: Project,
   preferences: Preferences,
-  given: Puzzle,
+  puzzle: Puzzle,
   take first: Answer,
 ) -> Answer {
   if not before.has_release() { return first }
@@ -37,6 +37,6 @@ fn settled_answer(
     if next.letters == chosen { return next }
 
     // That run couldn't see today's markers, and may have freed one's letter.
-    chosen = solver.tidy(given, next.letters)
+    chosen = solver.tidy(puzzle, next.letters)
   }
 }

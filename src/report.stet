@@ -8,8 +8,8 @@ import ./repair { Repair }
 import ./rules
 
 // The line starts as in "fr:12: file.open: no shortcut".
-spec fn names_lack(line: [u8], given: Project, label: Label) -> Bool {
-  given.files.get(label.file) is some(file)
+spec fn names_lack(line: [u8], project: Project, label: Label) -> Bool {
+  project.files.get(label.file) is some(file)
     and line.starts_with(
       file.name.bytes
         + ":"
@@ -21,17 +21,17 @@ spec fn names_lack(line: [u8], given: Project, label: Label) -> Bool {
 }
 
 // The report has such a line for each label that lacks a shortcut.
-pub spec fn names_every_lack(report: [u8], given: Project) -> Bool {
-  every label in given.labels {
+pub spec fn names_every_lack(report: [u8], project: Project) -> Bool {
+  every label in project.labels {
     if rules.lacks_shortcut(label) {
-      any line: Text { names_lack(line, given, label) and has_line(report, line) }
+      any line: Text { names_lack(line, project, label) and has_line(report, line) }
     }
   }
 }
 
 // The line starts as in "fr:3: file.send: lost released E.".
-spec fn names_loss(line: [u8], given: Project, label: Label, letter: Char) -> Bool {
-  given.files.get(label.file) is some(file)
+spec fn names_loss(line: [u8], project: Project, label: Label, letter: Char) -> Bool {
+  project.files.get(label.file) is some(file)
     and line.starts_with(
       file.name.bytes
         + ":"
@@ -120,8 +120,8 @@ fn changes(before: Project, after: Project) -> List<Text> {
   lines
 }
 
-fn line_about(given: Project, label: Label, message: Str) -> Text {
-  "{given.locate(label)}: {label.entry.key}: {message}"
+fn line_about(project: Project, label: Label, message: Str) -> Text {
+  "{project.locate(label)}: {label.entry.key}: {message}"
 }
 
 // Looks up who has a letter that a label could have used.
@@ -180,16 +180,16 @@ fn explain_losses(before: Project, after: Project, holders: Holders) -> List<Tex
 }
 
 // One line for each label that lacks a shortcut, which names the holder of each of its letters.
-fn explain_lacks(given: Project, holders: Holders) -> List<Text> {
-  claim result.size == given.labels.count(label => rules.lacks_shortcut(label))
-  claim every label in given.labels {
+fn explain_lacks(project: Project, holders: Holders) -> List<Text> {
+  claim result.size == project.labels.count(label => rules.lacks_shortcut(label))
+  claim every label in project.labels {
     if rules.lacks_shortcut(label) {
-      any line in result { names_lack(line, given, label) }
+      any line in result { names_lack(line, project, label) }
     }
   }
 
   var lines = List<Text>()
-  for at, label in given.labels {
+  for at, label in project.labels {
     if not label.lacks_shortcut() { continue }
     taken = Set.of(label.markable_letters()).map(letter => {
       holder = holders.name(at, letter) else panic("a label with a free letter has a shortcut")
@@ -197,21 +197,21 @@ fn explain_lacks(given: Project, holders: Holders) -> List<Text> {
     })
 
     why = if taken.is_empty() { "It has no letter to mark." } else { "Taken: {taken.join(", ")}." }
-    lines.push(line_about(given, label, "no shortcut for \"{label.wording}\". {why}"))
+    lines.push(line_about(project, label, "no shortcut for \"{label.wording}\". {why}"))
   }
 
   lines
 }
 
 // A menu is crowded if one of its labels has letters, and can't use any.
-fn crowded_menus(given: Project) -> List<Text> {
+fn crowded_menus(project: Project) -> List<Text> {
   is_crowded_out =
-    given.labels.map(label => label.lacks_shortcut() and not label.markable_letters().is_empty())
+    project.labels.map(label => label.lacks_shortcut() and not label.markable_letters().is_empty())
   var lines = List<Text>()
-  for menu, members in given.menus {
-    keys = members.filter(at => is_crowded_out[at]).map(at => given.labels[at].entry.key)
+  for menu, members in project.menus {
+    keys = members.filter(at => is_crowded_out[at]).map(at => project.labels[at].entry.key)
     if not keys.is_empty() {
-      lines.push("[{given.menu_names[menu]}] is crowded: no shortcut for {keys.join(", ")}.")
+      lines.push("[{project.menu_names[menu]}] is crowded: no shortcut for {keys.join(", ")}.")
     }
   }
 

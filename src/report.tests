@@ -43,8 +43,8 @@ test "control characters don't reach the terminal" {
 }
 
 test "says when the search was cut short" {
-  given = loaded("[M]\na\nb", ["a = &A\nb = A"])
-  text = describe(given, Repair { after: given, is_doubtful: true }, true)
+  project = loaded("[M]\na\nb", ["a = &A\nb = A"])
+  text = describe(project, Repair { after: project, is_doubtful: true }, true)
   expect text.contains("a better one may exist.\n2 labels in 1 menu")
 }
 

@@ -5,35 +5,35 @@ import ./marker
 import ./project { Label, Project }
 
 // Another label has its marker on this letter, and is visible together with this one.
-pub spec fn is_taken(given: Project, label: Int, letter: Char) -> Bool {
-  any menu in given.menus {
+pub spec fn is_taken(project: Project, label: Int, letter: Char) -> Bool {
+  any menu in project.menus {
     menu.has(label) and any other in menu {
-      other != label and given.labels.get(other)?.marked?.letter == letter
+      other != label and project.labels.get(other)?.marked?.letter == letter
     }
   }
 }
 
 // No two labels that are visible together have the same letter.
-pub spec fn has_no_clash(given: Project) -> Bool {
-  every at, label in given.labels {
-    if label.marked is some(spot) { not is_taken(given, at, spot.letter) }
+pub spec fn has_no_clash(project: Project) -> Bool {
+  every at, label in project.labels {
+    if label.marked is some(spot) { not is_taken(project, at, spot.letter) }
   }
 }
 
 // Two pinned labels that are visible together have the same letter, so no repair is possible.
-pub spec fn has_clashing_pins(given: Project) -> Bool {
-  any menu in given.menus { pins_clash_in(given, menu) }
+pub spec fn has_clashing_pins(project: Project) -> Bool {
+  any menu in project.menus { pins_clash_in(project, menu) }
 }
 
-pub spec fn pins_clash_in(given: Project, menu: [Size]) -> Bool {
+pub spec fn pins_clash_in(project: Project, menu: [Size]) -> Bool {
   any at, label in menu {
-    pin_of(given, label) is some(letter)
-      and any other in menu[..at] { pin_of(given, other) == letter }
+    pin_of(project, label) is some(letter)
+      and any other in menu[..at] { pin_of(project, other) == letter }
   }
 }
 
-pub spec fn pin_of(given: Project, at: Int) -> Char? {
-  label = given.labels.get(at) else return none
+pub spec fn pin_of(project: Project, at: Int) -> Char? {
+  label = project.labels.get(at) else return none
   if label.is_pinned { label.marked?.letter } else { none }
 }
 
@@ -41,11 +41,11 @@ pub spec fn pin_of(given: Project, at: Int) -> Char? {
 pub spec fn lacks_shortcut(label: Label) -> Bool { label.marked is none and not label.is_pinned }
 
 // A label only lacks a shortcut if every letter and digit that it could mark is taken.
-pub spec fn leaves_no_letter_free(given: Project) -> Bool {
-  every at, label in given.labels {
+pub spec fn leaves_no_letter_free(project: Project) -> Bool {
+  every at, label in project.labels {
     if lacks_shortcut(label) {
       if letters.spots(label.wording) returns spots {
-        every spot in spots { spot.place == :symbol or is_taken(given, at, spot.letter) }
+        every spot in spots { spot.place == :symbol or is_taken(project, at, spot.letter) }
       }
     }
   }
@@ -65,12 +65,12 @@ spec fn has_no_place_for(label: Label, letter: Char) -> Bool {
 }
 
 // A label that's visible with this one is pinned on the letter, or wants it too.
-pub spec fn is_contested(given: Project, label: Int, letter: Char) -> Bool {
-  any menu in given.menus {
+pub spec fn is_contested(project: Project, label: Int, letter: Char) -> Bool {
+  any menu in project.menus {
     menu.has(label) and any other in menu {
       other != label
-        and (pin_of(given, other) == letter
-          or given.labels.get(other) is some(rival) and wants(rival, letter))
+        and (pin_of(project, other) == letter
+          or project.labels.get(other) is some(rival) and wants(rival, letter))
     }
   }
 }
@@ -117,14 +117,14 @@ pub spec fn avoids_letters(before: Project, after: Project, avoided: Set<Char>) 
 
 // It's pinned, or is on a released letter that isn't contested. With no release, any shortcut that
 // works stays.
-pub spec fn must_stay(given: Project, at: Int) -> Bool {
-  label = given.labels.get(at) else return false
+pub spec fn must_stay(project: Project, at: Int) -> Bool {
+  label = project.labels.get(at) else return false
   if label.is_pinned { return true }
   letter = label.marked?.letter else return false
-  if given.released_files.is_empty() {
-    not is_taken(given, at, letter)
+  if project.released_files.is_empty() {
+    not is_taken(project, at, letter)
   } else {
-    wants(label, letter) and not is_contested(given, at, letter)
+    wants(label, letter) and not is_contested(project, at, letter)
   }
 }
 
@@ -162,9 +162,9 @@ pub spec fn keeps_file(before: Project, file: Int, old_bytes: [u8], new_bytes: [
   }
 }
 
-pub spec fn may_move_on(given: Project, file: Int, line: Int) -> Bool {
-  any at, label in given.labels {
-    label.file == file and label.entry.line == line and not must_stay(given, at)
+pub spec fn may_move_on(project: Project, file: Int, line: Int) -> Bool {
+  any at, label in project.labels {
+    label.file == file and label.entry.line == line and not must_stay(project, at)
   }
 }
 

@@ -17,14 +17,14 @@ const nearby_sizes = [40, 120, 360]
 const chain_effort = 200_000
 const round_effort = 20_000_000
 
-pub fn solve(given: Puzzle) -> Answer {
+pub fn solve(puzzle: Puzzle) -> Answer {
   // With a release, working shortcuts are open too. Starting from them, one only moves for a gain.
-  solve_from(given, if given.has_release { given.letters() } else { [] })
+  solve_from(puzzle, if puzzle.has_release { puzzle.letters() } else { [] })
 }
 
 // The open labels start with these letters, which only change for a cheaper answer.
-pub fn solve_from(given: Puzzle, start: [Char?]) -> Answer {
-  var state = Board.new(given), unsettled = List<Size>()
+pub fn solve_from(puzzle: Puzzle, start: [Char?]) -> Answer {
+  var state = Board.new(puzzle), unsettled = List<Size>()
   state.start_from(start)
   match_menus(edit state)
 
@@ -40,7 +40,7 @@ pub fn solve_from(given: Puzzle, start: [Char?]) -> Answer {
   // In a group that was too large, smaller searches around each disappointed label still help.
   for size in nearby_sizes {
     for label in unsettled {
-      if is_disappointed(given.labels[label], state.picks[label]?.letter) {
+      if is_disappointed(puzzle.labels[label], state.picks[label]?.letter) {
         _ = search_among(edit state, nearest(state, label, size), nearby_effort / size)
       }
     }
@@ -56,15 +56,15 @@ pub fn solve_from(given: Puzzle, start: [Char?]) -> Answer {
 }
 
 // Improves an answer a menu at a time, so that no label passes over a better letter that's free.
-pub fn tidy(given: Puzzle, letters: [Char?]) -> List<Char?> {
-  var state = Board.new(given)
+pub fn tidy(puzzle: Puzzle, letters: [Char?]) -> List<Char?> {
+  var state = Board.new(puzzle)
   state.start_from(letters)
   match_menus(edit state)
   state.letters()
 }
 
-fn is_disappointed(label: Label, given: Char?) -> Bool {
-  given is none or (label.wanted else label.letter) is some(hoped_for) and given != hoped_for
+fn is_disappointed(label: Label, letter: Char?) -> Bool {
+  letter is none or (label.wanted else label.letter) is some(hoped_for) and letter != hoped_for
 }
 
 // The open labels that are linked to this one by a chain of menus, nearest first.

@@ -1,6 +1,6 @@
 import random
 import ./check { accepts_letters }
-import ./puzzle { Choice, Cost, Label }
+import ./puzzle { Choice, Cost, Label, clashing }
 
 // A label whose letters are given from the best to the worst.
 fn label(choices: Str, letter: Char? = none, is_pinned: Bool = false) -> Label {
@@ -16,9 +16,9 @@ fn label(choices: Str, letter: Char? = none, is_pinned: Bool = false) -> Label {
 }
 
 fn solved(labels: [Label], menus: [List<Size>]) -> Text {
-  given = Puzzle { labels, menus }
-  letters = solve(given).letters
-  expect accepts_letters(given, letters)
+  puzzle = Puzzle { labels, menus }
+  letters = solve(puzzle).letters
+  expect accepts_letters(puzzle, letters)
   letters.map(letter => "{letter else '-'}").join("")
 }
 
@@ -71,14 +71,14 @@ fn drawn(sketches: [Sketch]) -> Puzzle {
   Puzzle { labels, menus }
 }
 
-fn has_clashing_pins(given: Puzzle) -> Bool {
-  pins = given.labels.map(each => if each.is_pinned { each.letter } else { none })
-  not puzzle.clashing(given.menus, pins).is_empty()
+fn has_clashing_pins(puzzle: Puzzle) -> Bool {
+  pins = puzzle.labels.map(each => if each.is_pinned { each.letter } else { none })
+  not clashing(puzzle.menus, pins).is_empty()
 }
 
 test "an answer follows the rules, unless the pins make that impossible" (sketches: Sketches) {
-  given = drawn(sketches)
-  expect accepts_letters(given, solve(given).letters) == not has_clashing_pins(given)
+  puzzle = drawn(sketches)
+  expect accepts_letters(puzzle, solve(puzzle).letters) == not has_clashing_pins(puzzle)
 }
 
 test "letters move in a chain of menus to make room at its end" {
@@ -95,10 +95,10 @@ fn weight(cost: Cost) -> Int {
     + Int(cost.rank)
 }
 
-fn cost(given: Puzzle, answer: [Char?]) -> Int {
+fn cost(puzzle: Puzzle, answer: [Char?]) -> Int {
   var total = 0
-  for at, each in given.labels {
-    if each.is_pinned or is_working(given, at) { continue }
+  for at, each in puzzle.labels {
+    if each.is_pinned or is_working(puzzle, at) { continue }
     pick = each.choices.first_where(choice => choice.letter == answer[at])
     total += if pick is some(choice) { weight(choice.cost) } else { 1 << 40 }
   }
@@ -106,48 +106,48 @@ fn cost(given: Puzzle, answer: [Char?]) -> Int {
   total
 }
 
-fn are_together(given: Puzzle, a: Size, b: Size) -> Bool {
-  a != b and given.menus.any(menu => menu.has(a) and menu.has(b))
+fn are_together(puzzle: Puzzle, a: Size, b: Size) -> Bool {
+  a != b and puzzle.menus.any(menu => menu.has(a) and menu.has(b))
 }
 
-fn is_working(given: Puzzle, at: Size) -> Bool {
-  letter = given.labels[at].letter else return false
-  for other, each in given.labels {
-    if each.letter == letter and are_together(given, at, other) { return false }
+fn is_working(puzzle: Puzzle, at: Size) -> Bool {
+  letter = puzzle.labels[at].letter else return false
+  for other, each in puzzle.labels {
+    if each.letter == letter and are_together(puzzle, at, other) { return false }
   }
 
   true
 }
 
 // Tries every way to finish an answer, and returns the lowest cost.
-fn lowest_cost(given: Puzzle, start: [Char?]) -> Int? {
+fn lowest_cost(puzzle: Puzzle, start: [Char?]) -> Int? {
   at = start.size
-  if at == given.labels.size { return cost(given, start) }
-  next = given.labels[at]
+  if at == puzzle.labels.size { return cost(puzzle, start) }
+  next = puzzle.labels[at]
   var letters: List<Char?> = [next.letter]
-  if not next.is_pinned and not is_working(given, at) {
+  if not next.is_pinned and not is_working(puzzle, at) {
     letters = [none]
     for choice in next.choices { letters.push(choice.letter) }
   }
 
   for other, taken in start {
-    if taken is not none and are_together(given, at, other) {
+    if taken is not none and are_together(puzzle, at, other) {
       letters.retain(each => each != taken)
     }
   }
 
-  letters.filter_map(letter => lowest_cost(given, start + [letter])).min()
+  letters.filter_map(letter => lowest_cost(puzzle, start + [letter])).min()
 }
 
 test "a small puzzle gets the cheapest answer that there is" (sketches: Sketches) {
-  given = drawn(sketches)
-  lowest = lowest_cost(given, []) else {
-    expect has_clashing_pins(given)
+  puzzle = drawn(sketches)
+  lowest = lowest_cost(puzzle, []) else {
+    expect has_clashing_pins(puzzle)
     return
   }
 
-  answer = solve(given)
-  expect cost(given, answer.letters) == lowest and not answer.is_doubtful
+  answer = solve(puzzle)
+  expect cost(puzzle, answer.letters) == lowest and not answer.is_doubtful
 }
 
 test "a small tangle whose labels are all open gets the cheapest answer" (seed: u32) {
@@ -160,10 +160,10 @@ test "a small tangle whose labels are all open gets the cheapest answer" (seed: 
 
   everyone = List.filled_by(7, at => Size(at))
   menus = everyone.map(at => Set.of(rng.sample(everyone, 2) + [at]).keys())
-  given = Puzzle { labels, menus }
-  answer = solve(given)
-  expect accepts_letters(given, answer.letters)
-    and cost(given, answer.letters) == lowest_cost(given, [])
+  puzzle = Puzzle { labels, menus }
+  answer = solve(puzzle)
+  expect accepts_letters(puzzle, answer.letters)
+    and cost(puzzle, answer.letters) == lowest_cost(puzzle, [])
 }
 
 // Each label has a hidden letter that would work, and three others that it prefers.
@@ -193,9 +193,9 @@ fn with_hidden_answer(seed: Int, menu_count: Size) -> Puzzle {
 
 test "every label gets a letter in a hundred tight menus that share labels" {
   set_time_limit(120s)
-  given = with_hidden_answer(each(0..3), 100)
-  answer = solve(given)
-  expect accepts_letters(given, answer.letters)
+  puzzle = with_hidden_answer(each(0..3), 100)
+  answer = solve(puzzle)
+  expect accepts_letters(puzzle, answer.letters)
     and not answer.letters.has(none)
     and not answer.is_doubtful
 }
@@ -238,8 +238,8 @@ test "no letter is left free in a crowded tangle" {
 
   everyone = List.filled_by(400, at => Size(at))
   menus = everyone.map(at => Set.of(rng.sample(everyone, 2) + [at]).keys())
-  given = Puzzle { labels, menus }
-  expect accepts_letters(given, solve(given).letters)
+  puzzle = Puzzle { labels, menus }
+  expect accepts_letters(puzzle, solve(puzzle).letters)
 }
 
 // Every two labels share a menu, and there's a letter too few. No single menu shows that.
@@ -251,9 +251,9 @@ test "the search gives up on a hopeless tangle, and says so" {
     for b in 0..a { menus.push([a, b]) }
   }
 
-  given = Puzzle { labels, menus }
-  answer = solve(given)
-  expect accepts_letters(given, answer.letters) and answer.is_doubtful
+  puzzle = Puzzle { labels, menus }
+  answer = solve(puzzle)
+  expect accepts_letters(puzzle, answer.letters) and answer.is_doubtful
   expect answer.letters.count(letter => letter is none) == 1
 }
 
@@ -284,12 +284,12 @@ test "a common label gets a letter that its neighbors can do without" {
 }
 
 // The label can have the letter, once each neighbor that has it has moved to one that's free.
-fn can_step_aside(given: Puzzle, take letters: List<Char?>, at: Size, wanted: Char) -> Bool {
+fn can_step_aside(puzzle: Puzzle, take letters: List<Char?>, at: Size, wanted: Char) -> Bool {
   letters[at] = wanted
-  for other, each in given.labels {
-    if letters[other] != wanted or not are_together(given, at, other) { continue }
+  for other, each in puzzle.labels {
+    if letters[other] != wanted or not are_together(puzzle, at, other) { continue }
     around =
-      given.menus.filter(menu => menu.has(other)).flat_map(menu => menu.map(one => letters[one]))
+      puzzle.menus.filter(menu => menu.has(other)).flat_map(menu => menu.map(one => letters[one]))
     free = each.choices.first_where(choice => not around.has(choice.letter)) else return false
     letters[other] = free.letter
   }
@@ -299,12 +299,12 @@ fn can_step_aside(given: Puzzle, take letters: List<Char?>, at: Size, wanted: Ch
 
 test "no label in a large tangle lacks a letter whose holders could step aside" (seed: u32) {
   set_time_limit(120s)
-  given = with_common_labels(seed)
-  letters = solve(given).letters
-  expect accepts_letters(given, letters)
-  for at, each in given.labels {
+  puzzle = with_common_labels(seed)
+  letters = solve(puzzle).letters
+  expect accepts_letters(puzzle, letters)
+  for at, each in puzzle.labels {
     if letters[at] is none {
-      expect not each.choices.any(choice => can_step_aside(given, letters, at, choice.letter))
+      expect not each.choices.any(choice => can_step_aside(puzzle, letters, at, choice.letter))
     }
   }
 }
