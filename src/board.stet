@@ -67,7 +67,7 @@ fn Board.place(edit self, labels: [Size], picks: [Choice?]) {
   }
 }
 
-fn Board.release(edit self, labels: [Size]) {
+fn Board.take_back(edit self, labels: [Size]) {
   for label in labels {
     pick = @picks[label].take() else continue
     for menu in @menus_of[label] { _ = @holders[menu].swap_remove(pick.letter) }
@@ -83,7 +83,7 @@ pub fn Board.improve(
 ) -> Bool {
   before = labels.map(label => @picks[label])
   cost = aims.total(before)
-  @release(labels)
+  @take_back(labels)
   options = labels.map(label => @free_choices(label))
   if propose(options, cost) is some(after) and aims.total(after) < cost {
     @place(labels, after)
@@ -125,11 +125,11 @@ fn Board.seat(edit self, label: Size, depth: Int, edit chain: Chain) -> Bool {
 
     start = chain.undo.size
     for moved in rivals + [label] { chain.undo.push((moved, @picks[moved])) }
-    @release(rivals)
+    @take_back(rivals)
     @place([label], [choice])
     if @seat_rivals(label, rivals, depth - 1, edit chain) { return true }
     for (moved, pick) in reverse chain.undo.split_off(start) {
-      @release([moved])
+      @take_back([moved])
       @place([moved], [pick])
     }
   }

@@ -32,7 +32,10 @@ fn led(lead: Str, code: Str) -> Text {
 
 // The letters that could be given a marker.
 pub fn offered(wording: Str) -> Text {
-  letters.spots(wording).filter(spot => spot.place != :symbol).map(spot => "{spot.letter}").join("")
+  letters.spots(wording)
+    .filter(spot => spot.place != :keep_only)
+    .map(spot => "{spot.letter}")
+    .join("")
 }
 
 test "no code or hint offers a letter, whatever comes before it" {

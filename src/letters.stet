@@ -6,8 +6,9 @@ import ./html
 // A character that's always on the screen. `at` is its offset, and `letter` is its shortcut.
 pub data Spot { at: Size, letter: Char, place: Place }
 
-// A symbol, such as the ? of a French help menu, can keep a marker but is never given one.
-pub type Place = word_start | inside_word | symbol
+// A `keep_only` spot can keep a marker, but is never given one. That covers symbols, such as the ?
+// of a French help menu, and Chinese, Japanese and Korean letters, which no key types.
+pub type Place = word_start | inside_word | keep_only
 
 // The shortcut for a character, which is the same in every case, and whether an accent is part of
 // the character or follows it. Going through the capital makes ς the same as σ, and ı as i. Some
@@ -36,7 +37,7 @@ pub fn spots(wording: Str) -> List<Spot> {
     if is_visible and letter != '&' and not html.is_entity_name(rest) {
       is_typed = is_word_part and not needs_input_method(letter)
       place: Place = if not is_typed {
-        :symbol
+        :keep_only
       } else if is_in_word {
         :inside_word
       } else {

@@ -1,10 +1,10 @@
-// The letters of a wording's spots: a capital starts a word, and a symbol is in brackets.
+// The letters of a wording's spots: a capital starts a word, and a `keep_only` spot is in brackets.
 fn sketch(wording: Str) -> Text {
   spots(wording)
     .map(spot => match spot.place {
       :word_start => "{unicode.upper_char(spot.letter)}"
       :inside_word => "{spot.letter}"
-      :symbol => "[{spot.letter}]"
+      :keep_only => "[{spot.letter}]"
     })
     .join("")
 }
@@ -77,7 +77,7 @@ test "no Chinese, Japanese, Korean or invisible character can be given a marker"
   for number in 0..0x110000 {
     char = Char.of(u32(number)) else continue
     if not is_east_asian(number) and not unicode.is_default_ignorable(char) { continue }
-    if spots("{char}").any(spot => spot.place != :symbol) { offered.push_char(char) }
+    if spots("{char}").any(spot => spot.place != :keep_only) { offered.push_char(char) }
   }
 
   expect offered == ""

@@ -8,28 +8,28 @@ pub spec fn shown(source: [u8]) -> [u8] {
 }
 
 // Where its markers stand in what's shown, if that starts at the offset `start`.
-pub spec fn marks_in(source: [u8], start: Int) -> [Int] {
+pub spec fn markers_in(source: [u8], start: Int) -> [Int] {
   first = source.first() else return []
-  if first != '&' { return marks_in(source[1..], start + 1) }
+  if first != '&' { return markers_in(source[1..], start + 1) }
   if source.get(1) == '&' {
-    marks_in(source[2..], start + 1)
+    markers_in(source[2..], start + 1)
   } else {
-    [start] + marks_in(source[1..], start)
+    [start] + markers_in(source[1..], start)
   }
 }
 
-// A label without its notation. Each mark is an offset in the wording at which a marker stood.
-pub data Unmarked { wording: List<u8>, marks: List<Size> }
+// A label without its notation. `markers` has the offset in the wording at which each one stood.
+pub data Unmarked { wording: List<u8>, markers: List<Size> }
 
 pub fn read(source: [u8]) -> Unmarked {
   claim result.wording == shown(source)
-  claim result.marks == marks_in(source, 0)
+  claim result.markers == markers_in(source, 0)
 
-  var wording = List<u8>(), marks = List<Size>(), at: Size = 0
+  var wording = List<u8>(), markers = List<Size>(), at: Size = 0
   while at < source.size {
     invariant wording + shown(source[at..]) == shown(source)
-    invariant marks.map(mark => Int(mark)) + marks_in(source[at..], wording.size)
-      == marks_in(source, 0)
+    invariant markers.map(offset => Int(offset)) + markers_in(source[at..], wording.size)
+      == markers_in(source, 0)
 
     if source[at] != '&' {
       wording.push(source[at])
@@ -38,12 +38,12 @@ pub fn read(source: [u8]) -> Unmarked {
       wording.push('&')
       at += 2
     } else {
-      marks.push(wording.size)
+      markers.push(wording.size)
       at += 1
     }
   }
 
-  Unmarked { wording, marks }
+  Unmarked { wording, markers }
 }
 
 // Returns the label with its marker at an offset in the wording, or with no marker. An ampersand
@@ -54,7 +54,7 @@ pub fn move(source: [u8], to: Size?) -> List<u8> {
   write(read(source).wording, to)
 }
 
-fn write(wording: [u8], mark: Size?) -> List<u8> {
+fn write(wording: [u8], marker_at: Size?) -> List<u8> {
   claim shown(result) == wording
 
   var written = List<u8>()
@@ -63,8 +63,8 @@ fn write(wording: [u8], mark: Size?) -> List<u8> {
     invariant is_whole(written) and shown(written) == wording[..at]
 
     spec before = written
-    spec piece: [u8] = if byte == '&' or at == mark { ['&', byte] } else { [byte] }
-    if byte == '&' or at == mark { written.push('&') }
+    spec piece: [u8] = if byte == '&' or at == marker_at { ['&', byte] } else { [byte] }
+    if byte == '&' or at == marker_at { written.push('&') }
     written.push(byte)
     prove written == before + piece
     proof shown_in_parts(before, piece)

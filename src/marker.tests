@@ -1,7 +1,10 @@
-expect read("&Fichier") == Unmarked { wording: copy "Fichier".bytes, marks: [0] }
-expect read("Copier && co&ller") == Unmarked { wording: copy "Copier & coller".bytes, marks: [11] }
-expect read("R&&&D") == Unmarked { wording: copy "R&D".bytes, marks: [2] }
-expect read("&a&b&") == Unmarked { wording: copy "ab".bytes, marks: [0, 1, 2] }
+expect read("&Fichier") == Unmarked { wording: copy "Fichier".bytes, markers: [0] }
+
+expect read("Copier && co&ller")
+  == Unmarked { wording: copy "Copier & coller".bytes, markers: [11] }
+
+expect read("R&&&D") == Unmarked { wording: copy "R&D".bytes, markers: [2] }
+expect read("&a&b&") == Unmarked { wording: copy "ab".bytes, markers: [0, 1, 2] }
 
 expect move("&Enregistrer", 4) == "Enre&gistrer".bytes
 expect move("&Enregistrer", none) == "Enregistrer".bytes
@@ -18,9 +21,9 @@ test "a marker is read back from where it was put" (pieces: List<Piece>) {
   wording = read(source).wording
   for at, byte in wording {
     if byte != '&' {
-      expect read(move(source, at)) == Unmarked { wording, marks: [at] }
+      expect read(move(source, at)) == Unmarked { wording, markers: [at] }
     }
   }
 
-  expect read(move(source, none)) == Unmarked { wording, marks: [] }
+  expect read(move(source, none)) == Unmarked { wording, markers: [] }
 }

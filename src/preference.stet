@@ -35,7 +35,7 @@ pub data Candidate { spot: Spot, cost: Cost }
 pub fn candidates(label: Label, preferences: Preferences) -> List<Candidate> {
   // No letter is left out, however poor it is.
   claim every spot in letters.spots(label.wording) {
-    spot.place == :symbol or any each in result { each.spot.letter == spot.letter }
+    spot.place == :keep_only or any each in result { each.spot.letter == spot.letter }
   }
 
   var best = Map<Char, Candidate>(), starts = 0, insides = 0
@@ -43,11 +43,11 @@ pub fn candidates(label: Label, preferences: Preferences) -> List<Candidate> {
   spots = letters.spots(label.wording)
   for at, spot in spots {
     invariant every letter, each in best { each.spot.letter == letter }
-    invariant every done in spots[..at] { done.place == :symbol or best.has(done.letter) }
+    invariant every done in spots[..at] { done.place == :keep_only or best.has(done.letter) }
 
     var rank = 0
     match spot.place {
-      :symbol => continue
+      :keep_only => continue
       :word_start => {
         if starts_minor_word(label.wording, spots[at..]) { rank += minor_word_rank }
         rank += min(starts, last_rank)

@@ -27,7 +27,8 @@ pub fn Label.lacks_shortcut(self) -> Bool {
 
 // The letters that a new marker could go on, in the order of the wording, with any repeats.
 pub fn Label.markable_letters(self) -> List<Char> {
-  letters.spots(@wording).filter_map(spot => if spot.place == :symbol { none } else { spot.letter })
+  letters.spots(@wording)
+    .filter_map(spot => if spot.place == :keep_only { none } else { spot.letter })
 }
 
 // Its released letter, if it isn't pinned, and its marker is on that letter or could go on it.
@@ -57,12 +58,12 @@ pub type Project {
 
 // The label has the wording that its text shows, and the marker that its text has.
 pub spec fn is_faithful(label: Label) -> Bool {
-  marks = marker.marks_in(label.entry.text, 0)
+  markers = marker.markers_in(label.entry.text, 0)
   label.wording.bytes == marker.shown(label.entry.text)
     and if label.marked is some(spot) {
-      marks == [spot.at] and if letters.spots(label.wording) returns spots { spots.has(spot) }
+      markers == [spot.at] and if letters.spots(label.wording) returns spots { spots.has(spot) }
     } else {
-      marks.is_empty()
+      markers.is_empty()
     }
 }
 
@@ -210,8 +211,8 @@ fn read_label(file: Size, entry: Entry) -> Label {
 
   unmarked = marker.read(entry.text)
   wording = unmarked.wording.utf8() else panic("taking out ampersands leaves valid UTF-8")
-  if unmarked.marks.any(at => html.is_entity_name(wording[at..])) { fail Mistake.entity }
-  marked: Spot? = match unmarked.marks {
+  if unmarked.markers.any(at => html.is_entity_name(wording[at..])) { fail Mistake.entity }
+  marked: Spot? = match unmarked.markers {
     [] => none
     [at] => letters.spots(wording).first_where(spot => spot.at == at) else fail Mistake.misplaced
     else => fail Mistake.several

@@ -74,25 +74,25 @@ test "released files are refused as label files are, even for a key that's in no
   ]
 }
 
-// The byte order marks before each line of a file, of which there are up to two.
-type MarkCount = Int where 0 <= it <= 2
-type MarkCounts = [MarkCount; 6]
+// The byte order marks (BOMs) before each line of a file, of which there are up to two.
+type BomCount = Int where 0 <= it <= 2
+type BomCounts = [BomCount; 6]
 
-fn with_marks(file: Str, counts: MarkCounts) -> Text {
+fn with_boms(file: Str, counts: BomCounts) -> Text {
   lines = file.split('\n').list()
   List.filled_by(lines.size, at => "\u{feff}".repeat(counts[at]) + lines[at]).join("\n")
 }
 
 test "byte order marks before any lines hide nothing, and stay where they are" (
-  in_list: MarkCounts,
-  in_labels: MarkCounts,
-  in_release: MarkCounts,
+  in_list: BomCounts,
+  in_labels: BomCounts,
+  in_release: BomCounts,
 ) {
   labels = "# x = X\na = &Arc\r\n\r\n  b=\u{feff}&Bloc\n # note\n"
   read = loaded(
-    with_marks("[M]\n# note\na pinned\r\n [N]\n\nb", in_list),
-    [with_marks(labels, in_labels)],
-    [with_marks("b = B&loc\n\n#b = &Bloc\na = A&rc", in_release)],
+    with_boms("[M]\n# note\na pinned\r\n [N]\n\nb", in_list),
+    [with_boms(labels, in_labels)],
+    [with_boms("b = B&loc\n\n#b = &Bloc\na = A&rc", in_release)],
   )
   expect read.menu_names == ["M", "N"] and read.menus == [[0], [1]] and read.unlisted_count == 0
   expect read.labels.map(label => label.is_pinned) == [true, false]
@@ -100,7 +100,7 @@ test "byte order marks before any lines hide nothing, and stay where they are" (
   expect read.labels.map(label => label.wording) == ["Arc", "\u{feff}Bloc"]
   unmarked = read.labels.map(label => (label.entry, copy label.wording.bytes))
   expect label_file.rewrite(read.files[0], unmarked).bytes
-    == with_marks(labels.replace("&", ""), in_labels).bytes
+    == with_boms(labels.replace("&", ""), in_labels).bytes
 }
 
 fn wanted(item: Str, text: Str, released: Str) -> Char? {

@@ -19,7 +19,7 @@ spec fn is_puzzle_of(project: Project, puzzle: Puzzle) -> Bool {
         })
         and if letters.spots(label.wording) returns spots {
           every spot in spots {
-            spot.place == :symbol
+            spot.place == :keep_only
               or any choice in puzzle.labels[at].choices { choice.letter == spot.letter }
           }
         }

@@ -45,7 +45,9 @@ pub spec fn leaves_no_letter_free(project: Project) -> Bool {
   every at, label in project.labels {
     if lacks_shortcut(label) {
       if letters.spots(label.wording) returns spots {
-        every spot in spots { spot.place == :symbol or is_taken(project, at, spot.letter) }
+        every spot in spots {
+          spot.place == :keep_only or is_taken(project, at, spot.letter)
+        }
       }
     }
   }
@@ -60,7 +62,7 @@ pub spec fn wants(label: Label, letter: Char) -> Bool {
 
 spec fn has_no_place_for(label: Label, letter: Char) -> Bool {
   if letters.spots(label.wording) returns spots {
-    every spot in spots { spot.place == :symbol or spot.letter != letter }
+    every spot in spots { spot.place == :keep_only or spot.letter != letter }
   }
 }
 
@@ -108,7 +110,7 @@ pub spec fn avoids_letters(before: Project, after: Project, avoided: Set<Char>) 
         and not wants(was, now) {
       if letters.spots(was.wording) returns spots {
         every spot in spots {
-          spot.place == :symbol or avoided.has(spot.letter) or is_taken(after, at, spot.letter)
+          spot.place == :keep_only or avoided.has(spot.letter) or is_taken(after, at, spot.letter)
         }
       }
     }

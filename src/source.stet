@@ -16,7 +16,7 @@ pub fn Source.lines(self, edit problems: List<Text>) -> List<Line> {
   var lines = List<Line>(), number = 0, start: Size = 0
   for bytes in @bytes.split('\n') {
     number += 1
-    skipped = leading_marks_size(bytes)
+    skipped = byte_order_marks_size(bytes)
     text = bytes[skipped..].utf8() else {
       problems.push("{@locate(number)}: the file isn't in UTF-8")
       return []
@@ -39,8 +39,9 @@ pub fn Source.lines(self, edit problems: List<Text>) -> List<Line> {
 
 const byte_order_mark = "\u{feff}"
 
-// Files that were joined have a mark where each began, and several in a row after an empty one.
-fn leading_marks_size(line: [u8]) -> Size {
+// Files that were joined have a byte order mark where each began, and several in a row after an
+// empty one. This measures those at the start of a line.
+fn byte_order_marks_size(line: [u8]) -> Size {
   var size: Size = 0
   while line[size..].starts_with(byte_order_mark) { size += byte_order_mark.size }
   size
