@@ -1,5 +1,5 @@
-// The check before saving. Nothing is proved about the search or the rewriting of files, so all
-// that a repair guarantees comes from here.
+// The check before saving. Nothing is proved about the search or the rewriting of files, so the
+// claims on a repair's result rest on this.
 import ./marker
 import ./project { Project }
 import ./puzzle { Label, Menu, Puzzle, clashes, clashing, has_letter, is_taken }
