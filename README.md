@@ -1,24 +1,36 @@
 # shortcuts
 
-Repairs clashing shortcut letters in translated menus and dialogs. It keeps the shortcuts that work,
-finds letters for the other labels, and reports the menus that are too crowded. Only the `&` markers
-move.
+Each label in a menu or a dialog has an underlined letter, which is its keyboard shortcut. An `&`
+marks that letter, as in `&Ouvrir`. After translation, two labels in one menu often have the same
+one. This command repairs those clashes. It keeps the shortcuts that work, finds letters for the
+other labels, and reports the menus that are too crowded. It only moves the `&` markers, and never
+changes the wording.
+
+## Running it
+
+Build the command, from the top of this project:
 
     stet build -o tmp/shortcuts
-    tmp/shortcuts --check --menus example/menus.txt example/fr.labels
+
+Then give it a list of menus and the label files of one language. It changes the label files in
+place, so this example works on a copy:
+
+    cp example/fr.labels tmp/fr.labels
+    tmp/shortcuts --menus example/menus.txt tmp/fr.labels
 
 That prints:
 
-    example/fr.labels:3: file.save_as: &Enregistrer sous… -> Enregistrer &sous…
-    example/fr.labels:5: file.options: &Options de tracé -> Options de &tracé
-    example/fr.labels:7: dim.scale: Échelle -> É&chelle
-    example/fr.labels:8: dim.angle: &Angle -> A&ngle
-    9 labels in 2 menus: 4 to change, 0 without a shortcut.
+    tmp/fr.labels:3: file.save_as: &Enregistrer sous… -> Enregistrer &sous…
+    tmp/fr.labels:5: file.options: &Options de tracé -> Options de &tracé
+    tmp/fr.labels:7: dim.scale: Échelle -> É&chelle
+    tmp/fr.labels:8: dim.angle: &Angle -> A&ngle
+    9 labels in 2 menus: 4 changed, 0 without a shortcut.
 
-Without `--check`, it saves those changes in the label files. Name all the files of one language,
-and run it again for each other language. If the keyboard has keys for some letters beyond a to z,
-list them, as in `--keys éèàç`. To keep new markers off letters that hide the underline, add
-`--avoid ijlgpqy`.
+To see the changes without saving them, add `--check`. Name all the files of a language in one run,
+and run the command again for each other language.
+
+If a label gets no shortcut, the report names the label that has each of its letters. Reword it, or
+take the marker off one of those, and run the command again.
 
 | Exit code | Meaning |
 |-|-|
@@ -29,7 +41,7 @@ list them, as in `--keys éèàç`. To keep new markers off letters that hide th
 
 ## The files
 
-All are UTF-8, with lines that end in LF or CR LF. Blank lines and lines that start with `#` are
+All the files are UTF-8, with lines that end in LF or CR LF. Blank lines and lines that start with `#` are
 skipped. So are byte order marks at the start of any line, and a save keeps them. You can join files
 into one, so long as each ends with a line break.
 
@@ -53,25 +65,23 @@ refused if `--menus` is given more than once.
 
 ## How letters are chosen
 
-Pinned shortcuts stay. Without `--released`, so do those that clash with nothing, and for the other
-labels it aims, in this order, to:
+A pinned shortcut always stays. So does one that clashes with nothing, unless you use `--released`.
+For the other labels, the program has these aims, in this order:
 
-1. give as many as possible a letter;
-2. let one side of each clash keep its familiar letter;
-3. keep new markers off the letters of `--avoid`;
-4. avoid accented letters, and others that need extra keystrokes;
-5. use the beginning of a word, and the earlier the better.
+1. Give as many labels as possible a letter.
+2. With `--released`, keep as many of the last release's letters as possible.
+3. Keep as many of today's markers as possible, so that one side of a clash keeps its letter.
+4. With `--avoid`, keep new markers off the letters that it lists.
+5. Avoid accented letters, and others that need extra keystrokes. If the keyboard has keys for some
+   letters beyond a to z, list them, as in `--keys éèàç`.
+6. Use the beginning of a word, and the earlier the better.
 
 One label's gain under an earlier aim outweighs any number of gains under later ones. So a shared
 label keeps its only letter even if a thousand others have to move for it.
 
-Each menu is solved by matching, and labels that are shared between menus by a search, and then by
-short chains of moves. Both are limited, so in a large tangle of menus they may miss the best
-arrangement. If a label then has no shortcut, the report says that a better one may exist.
-
-For a label that gets no shortcut, the report names the label that has each of its letters. Reword
-it, or take the marker off one of those, and run the command again. With `--released`, only
-rewording helps, or pinning one of those on another letter.
+Menus that share labels have to be solved together, and the search for that is limited. In a large
+*tangle* of such menus, it may miss the best arrangement. If a label then has no shortcut, the report
+says that a better one may exist.
 
 ## Avoiding letters that hide the underline
 
@@ -90,36 +100,35 @@ A large tangle of menus takes about three times as long with `--avoid`.
 
 ## Keeping the letters of the last release
 
-Give `--released FILE` once for each label file that you last shipped. Those files are only read,
-unless they're also named as label files. That's allowed, but saving such a file changes what the
-next run takes as released, and a second run is only sure to change nothing if the released files
-are still as they were. So keep separate copies of them.
+People get used to the shortcuts that you ship. To keep those, give `--released FILE` once for each
+label file of your last release:
 
     tmp/shortcuts --check --menus example/menus.txt --released example/released.labels example/fr.labels
 
-A label's *released letter* is the one that's marked under its key there, whatever the wording was.
-An unpinned label *wants* it if its marker is on that letter, or a new marker could go on it. It
-then always gets it, even if another label goes without, unless a label that's visible with it is
-pinned on that letter or wants it too.
+That prints:
 
-Every other unpinned label may move, even if its shortcut works. The aims are then to:
-
-1. give as many as possible a letter;
-2. keep the most released letters, even if they're accented, avoided or inside a word;
-3. keep the most of today's markers;
-4. keep new markers off the letters of `--avoid`;
-5. avoid extra keystrokes;
-6. use the beginning of a word.
-
-The report names each label that ends without its released letter, and its last line counts them. A
-lost letter doesn't change the exit code.
-
+    example/fr.labels:3: file.save_as: &Enregistrer sous… -> Enregistrer &sous…
+    example/fr.labels:5: file.options: &Options de tracé -> Options de &tracé
+    example/fr.labels:11: common.help: &Aide -> A&ide
+    example/fr.labels:7: dim.scale: Échelle -> É&chelle
     example/fr.labels:3: file.save_as: lost released E. Taken by file.save in [Fichier].
     9 labels in 2 menus: 4 to change, 0 without a shortcut.
     Released letters: 2 kept, 1 lost.
 
-The search is repeated until a second run would change nothing, so a large tangle takes several
-times as long as it does without `--released`.
+A label's *released letter* is the one that's marked under its key in those files, whatever the
+wording was. An unpinned label *wants* it if its marker is on that letter, or a new marker could go
+on it. It then always gets it, unless a label that's visible with it is pinned on that letter or
+wants it too. That holds even if the letter is accented, avoided or inside a word, and even if
+another label goes without.
+
+- The report names each label that ends without its released letter, and its last line counts them.
+  A lost letter doesn't change the exit code.
+- Any other unpinned marker may move, even if its shortcut works. So taking a marker off doesn't help
+  a label that has no shortcut. Reword that label, or pin one of its rivals on another letter.
+- The search is repeated until a second run would change nothing, so a large tangle takes several
+  times as long as it does without `--released`.
+- Released files are only read, unless they're also named as label files. That's allowed, but saving
+  such a file changes what the next run takes as released, so keep separate copies of them.
 
 ## Limits
 
@@ -132,61 +141,76 @@ times as long as it does without `--released`.
 - A dense tangle, or a run after a failed save, may leave more labels without a shortcut than need be.
 - Joining a file that has no final line break makes one label of two lines. In a released file, that
   can lose the released letters of both without a word.
+- In one menu with over 250 labels and as many different letters, the aims after the first may be
+  mixed.
+- Each file is replaced whole, but a crash can come between two files. Another run then finishes the
+  work. An edit that another program makes just as its file is replaced can be lost.
 - Saving splits a hard link, so the file's other names keep the old markers.
 
-## What's proved, and what's tested
+## What's proved, and what's only tested
 
-The proofs cover what happens once the command line and the files' lines have been parsed, up to the
-calls that save a file and print the report. src/rules.stet states the rules. A letter is *free* for
-a label if no label that's visible with it has that letter.
+A rule that's proved holds for every input, and one that's tested has been tried on many. The proofs
+start once the command line and the lines of the files have been parsed, and end where a file or the
+report is handed to the system. `stet prove` checks the proofs, and `stet test --scripts` runs the
+tests. Below, a letter is *free* for a label if no label that's visible with it has that letter.
 
-**Proved:**
-- Each menu has the labels that are listed under it, a key in several menus is one label, and a pin
-  in any of them counts.
-- A label's wording and marker are read as they're written, and moving the marker leaves the wording
-  as it was. An ampersand only counts as wording if it's written `&&`, so the one in `R&D` is taken
-  for a marker, and can be moved or removed.
-- Two pins that clash always get the run refused. Once the files have been read and found valid,
-  nothing else does.
-- A file is only replaced by its own new version, which passed the check below, and only once the
-  report is ready. A run that exits with 0 or 1 has saved every file that had to change, unless it
-  only checks. `--check` saves nothing, and nor does a run that exits with 2.
-- Unless a save or the report failed (exit code 3):
-  - Each unpinned label that's left without a shortcut has a "no shortcut" line in the report, and
-    makes the exit code 1.
-  - Each label that ends without its released letter has a "lost released" line with that letter.
-    Finding the letter in the released files is only tested.
+### Checked before every save
 
-**Checked on every run,** before anything is saved. The check is proved to catch any breach of the
-rules below. If it finds one, that's a bug, and the program stops with code 101 and saves nothing.
+The search for letters isn't proved. Instead, each run checks its result before it saves anything,
+and that check is proved to catch any breach of the rules below. If it finds one, that's a bug, and
+the program stops with code 101 and saves nothing.
+
 - No two labels in a menu have the same letter, even if one is in other menus too.
+- Nothing in the files changes but the markers of labels that may move. The wording, comments,
+  spacing, line endings and labels that are in no menu stay the same, byte for byte.
 - A pinned label is written exactly as it was. Without `--released`, so is one whose shortcut works.
+- No unpinned label goes without a shortcut while a letter or a digit that it could mark is free.
 - A label gets the released letter that it wants, unless one that's visible with it is pinned on
   that letter or wants it too. If its marker was already there, it's written exactly as it was.
-- With `--released`, no label is off a letter that it wants while that's free, and no marker leaves
-  a letter that stays free, except for its released one.
-- No label goes without a shortcut while a letter or a digit that it could mark is free, unless it's
-  pinned.
-- A marker only moves to an avoided letter, or is added on one, if the label wants it as its
-  released letter, or has no free letter or digit that isn't avoided.
-- Every line of every file is the same, byte for byte, except for the markers of labels that may
-  move. That covers wording, comments, spacing, line endings and labels that are in no menu.
+- With `--released`, a label only goes without the letter that it wants if that isn't free. A marker
+  only leaves a letter that stays free in order to go to its released letter.
+- A new marker only goes on an avoided letter if the label wants it as its released letter, or if
+  all its other free letters and digits are avoided too.
 
-**Only tested:**
-- What all of the above relies on: parsing the files' lines and finding each key's text and
-  released letter, telling which characters can be marked, and which letters are the same in another
-  case. That last is tried on every character that has a case.
-- Refusing a second `--menus`.
-- Reading the lists of `--avoid` and `--keys`, and that `--avoid` never leaves more labels without
-  a shortcut.
-- Keeping markers out of placeholders, escapes, tags, styles, scripts and titles, within the limits
-  above. The check on every run doesn't notice a marker in one that wasn't recognized.
-- That the search finds an answer that passes the check, and that nothing else crashes.
-- That the aims are kept in order, and in small cases met as well as they can be. In one menu
-  with over 250 labels and as many different letters, the aims after the first may be mixed.
-- That a second run changes nothing, if the released files are as they were.
-- The rest of the report: the changes, who has each letter, why a released one was lost, the crowded
-  menus and the counts.
-- Saving during a crash, an edit or a second run. Each file is replaced whole, but a crash can come
-  between two files, and another run then finishes the work. An edit that another program makes just
-  as its file is replaced can be lost.
+### Proved
+
+- Each menu has the labels that are listed under it. A key in several menus is one label, and a pin
+  in any of them counts.
+- A label's wording and marker are read as they're written, and moving the marker leaves the wording
+  as it was. An ampersand only counts as wording if it's written `&&`, so the one in `R&D` can be
+  moved or removed.
+- Two pins that clash always get the run refused. Once the files have been read and found valid,
+  nothing else does.
+- A file is only replaced by its own repaired version, after that has passed the check and the report
+  is ready.
+- A run with `--check` saves nothing, and nor does one that exits with 2. Any other run that exits
+  with 0 or 1 has saved every file that had to change.
+- The report names each unpinned label that's left without a shortcut, and the exit code is then 1.
+  It also names each released letter that a label loses. Neither is promised if the report or a file
+  couldn't be written, which gives exit code 3.
+
+### Only tested
+
+The rules above rely on the first three of these.
+
+- The command line and the lines of the files are parsed correctly, a second `--menus` is refused,
+  and each key's text and released letter are found.
+- A letter is the same shortcut in either case. That's tried on every character that has a case.
+- Markers only go on characters that can be marked, and stay out of placeholders, escapes, tags,
+  styles, scripts and titles, within the limits above. The check doesn't notice a marker in one of
+  those that wasn't recognized.
+- The search finds an answer that passes the check, and nothing else crashes.
+- The aims are kept in order, and in small cases they're met as well as they can be. `--avoid` never
+  leaves more labels without a shortcut.
+- A second run changes nothing, so long as the released files are as they were.
+- The rest of the report is right. That covers the changes, who has each letter, why a released one
+  was lost, the crowded menus and the counts.
+- A crash, an edit or a second run during a save leaves no file half written, and loses no more than
+  the limits above say.
+
+## Finding your way in the code
+
+Start with src/repair.stet, which has the steps of a repair. src/proposal.stet proposes the letters,
+src/check.stet checks them, and src/rules.stet states the rules that the check is proved to enforce.
+src/aims.stet orders the aims, and says how to add one. Each module's tests are beside it, and those
+of the whole command are in src/main.tests and src/command/.
