@@ -12,12 +12,8 @@ pub data Found { picks: List<Choice?>?, is_complete: Bool }
 
 type Layout { menus: List<Menu>, homes: List<Menu>, home_of: List<Size> }
 
-// What each label may still choose from, and the matchings of the homes.
-type Branch {
-  options: List<Frozen<List<Choice>>>,
-  picks: List<Choice?>,
-  cost: Total = aims.total([]),
-}
+// What each label may still choose from, the matchings of the homes, and their total.
+type Branch { options: List<Frozen<List<Choice>>>, picks: List<Choice?>, cost: Total }
 
 // The menus hold positions in `options`, and every label is in one. The problem is as hard as
 // coloring a graph, so the search stops after `max_branches`.
@@ -28,9 +24,11 @@ pub fn cheapest(
   max_branches: Int,
 ) -> Found {
   layout = Layout.new(options.size, menus)
+  picks: List<Choice?> = List.filled(options.size, none)
   var root = Branch {
     options: options.map(choices => Frozen.of(choices)),
-    picks: List.filled(options.size, none),
+    cost: aims.total(picks),
+    picks,
   }
 
   root.rematch(layout, Set.of(layout.home_of))
@@ -81,11 +79,10 @@ fn Branch.rematch(edit self, layout: Layout, homes: Set<Size>) {
   for home in homes {
     labels = layout.homes[home]
     for at, pick in matching.cheapest(labels.map(label => @options[label].value)) {
-      @picks[labels[at]] = pick
+      was = replace(edit @picks[labels[at]], pick)
+      @cost.change_pick(was, pick)
     }
   }
-
-  @cost = aims.total(@picks)
 }
 
 // Returns a label that clashes in a menu that isn't its home, with its pick.
